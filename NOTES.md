@@ -1,0 +1,17 @@
+# Notes
+
+## Open questions about the spec
+- **Does a lot's stream hold more than one wafer?** The spec speaks of a lot's streams, but of one wafer map. A run merges one wafer, so a lot takes a run for each. A stream with a column that the merger doesn't know, such as `wafer`, is refused, so that two wafers' dies aren't mixed.
+- **What makes a retest "later"?** A higher touchdown number, which all the sites are taken to share. It isn't the order of arrival, since a slow stream would then change the map.
+- **What does "set aside" do to a die whose results contradict each other?** The die still needs one bin. A hard fail wins over a pass, even over an earlier one, and the result that lost is listed beside the one that was kept.
+- **Which bins are contact failures?** The spec doesn't say, so the engineer names them, and the passing bins too. Any other bin is a hard fail.
+- **What does a count per site count?** The dies whose final bin came from that site, so that the sites add up to the map.
+
+## Rules that must always hold
+1. At every step of the merge, each die on the map has exactly one final bin, or is untested.
+2. At every step, the summary's counts equal the map's totals.
+3. A die's final bin is one that was really reported for that die.
+4. A later retest replaces a contact failure, but never a hard fail. A die that failed hard is never shipped as good.
+5. A result from a site whose footprint doesn't cover the die never changes the map, and is always listed as a conflict.
+6. No contradiction is hidden: a pass or a hard fail that disagrees with the die's final bin is listed, with both sites and both touchdowns.
+7. The same streams give the same files, whichever site is faster.
