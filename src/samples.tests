@@ -1,5 +1,6 @@
-// Results for the tests to share.
+// Results and a wafer for the tests to share.
 import ./results { Bin, BinNumber, Position, Result, Site, Touchdown }
+import ./wafer { Wafer }
 
 // In the tests, bins 1 and 2 pass, 8 and 9 are contact failures, and the rest are hard fails.
 pub fn bin(number: BinNumber) -> Bin {
@@ -21,4 +22,17 @@ pub fn result(
   line: Int = 2,
 ) -> Result {
   Result { site, touchdown, line, position: at(x), bin: bin(number) }
+}
+
+// Site 1 covers dies 0 and 1, site 2 covers dies 1 and 2, and no site covers die 3.
+pub fn wafer_after(reported: [Result]) -> Wafer {
+  footprints: List<(Position, List<Site>)> = [
+    (at(0), [1]),
+    (at(1), [1, 2]),
+    (at(2), [2]),
+    (at(3), []),
+  ]
+  var wafer = Wafer.new(Map.of_pairs(footprints))
+  for each in reported { wafer.apply(each) }
+  wafer
 }

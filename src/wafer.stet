@@ -1,0 +1,100 @@
+// The wafer map, and the summary counts that are kept in step with it.
+import maps
+import ./die { Die }
+import ./results { Bin, Position, Result, Site }
+
+// The dies that one of the summary's counts is about. A site's dies are those whose final bin came
+// from that site.
+pub type Group = untested | bin(Bin) | site(Site) | site_bin(Site, Bin)
+
+pub type Wafer {
+  pub readonly dies: Map<Position, Die> = Map(),
+  counts: Map<Group, Int> = Map(),
+
+  // The results from a site whose footprint doesn't cover the die.
+  pub readonly strays: List<Result> = [],
+}
+  // Every count in the summary equals the map's total.
+  claim every group: Group {
+    (@counts.get(group) else 0) == maps.count(@dies, die => is_in(die.kept, group))
+  }
+
+  // A die holds no other die's results.
+  claim every position, die in @dies {
+    every each in die.results { each.position == position }
+  }
+
+spec fn is_in(kept: Result?, group: Group) -> Bool {
+  match group {
+    :untested => kept is none
+    :bin(bin) => kept is some(it) and it.bin == bin
+    :site(site) => kept is some(it) and it.site == site
+    :site_bin(site, bin) => kept is some(it) and it.site == site and it.bin == bin
+  }
+}
+
+// Returns an untested wafer. `footprints` has the sites that cover each die.
+pub fn Wafer.new(footprints: Map<Position, List<Site>>) -> Wafer {
+  claim result.strays.is_empty()
+  claim every position: Position {
+    result.dies.get(position) == footprints.get(position).map(sites => Die.untested(sites))
+  }
+
+  var wafer = Wafer {}
+  for position, sites in footprints {
+    wafer.dies[position] = Die.untested(sites)
+    adjust(edit wafer.counts, none, 1)
+  }
+
+  wafer
+}
+
+pub fn Wafer.count(self, group: Group) -> Int {
+  claim result == maps.count(@dies, die => is_in(die.kept, group))
+
+  @counts.get(group) else 0
+}
+
+pub fn Wafer.apply(edit self, new: Result) {
+  spec is_covered = (old @dies).get(new.position) is some(die) and die.sites.has(new.site)
+
+  // A result from outside its site's footprint is set aside, and changes nothing else.
+  claim if not is_covered {
+    identical(self, Wafer { ..old self, strays: old @strays + [new] })
+  }
+
+  // Any other result is added to its die's, and no other die changes.
+  claim if is_covered {
+    @strays == old @strays
+      and @dies[new.position].results == (old @dies)[new.position].results + [new]
+      and @dies[new.position].sites == (old @dies)[new.position].sites
+  }
+
+  claim every other: Position {
+    other == new.position or @dies.get(other) == (old @dies).get(other)
+  }
+
+  if edit @dies.get(new.position) is some(die) and die.sites.has(new.site) {
+    adjust(edit @counts, die.kept, -1)
+    die.record(new)
+    adjust(edit @counts, die.kept, 1)
+  } else {
+    @strays.push(new)
+  }
+}
+
+// Adds `change` to each count that a die with this final result belongs to.
+fn adjust(edit counts: Map<Group, Int>, kept: Result?, change: Int) {
+  claim every group: Group {
+    (counts.get(group) else 0)
+      == ((old counts).get(group) else 0) + if is_in(kept, group) { change } else { 0 }
+  }
+
+  if kept is some(Result { site, bin, .. }) {
+    counts.get_or_insert(:bin(bin), 0) += change
+    counts.get_or_insert(:site(site), 0) += change
+    counts.get_or_insert(:site_bin(site, bin), 0) += change
+  } else {
+    counts.get_or_insert(:untested, 0) += change
+  }
+}
