@@ -1,0 +1,32 @@
+import ./samples { result, wafer_after }
+
+test "results that agree, and contact failures, aren't conflicts" {
+  history = [result(1, 1, 1, 8), result(1, 2, 1, 1), result(2, 3, 1, 1), result(2, 4, 1, 9)]
+  expect list(wafer_after(history)).is_empty()
+}
+
+test "a result that disagrees with a hard fail is listed beside it" {
+  failed = result(1, 2, 1, 5)
+  other = each(result(2, 1, 1, 1), result(2, 3, 1, 1), result(2, 3, 1, 6))
+  expect list(wafer_after(each([failed, other], [other, failed])))
+    == [Conflict { reason: :contradiction, set_aside: other, kept: failed }]
+}
+
+test "two different passing bins contradict each other" {
+  first = result(1, 1, 1, 2)
+  second = result(2, 2, 1, 1)
+  expect list(wafer_after([second, first]))
+    == [Conflict { reason: :contradiction, set_aside: second, kept: first }]
+}
+
+test "a stray is listed even if it agrees or is a contact failure, in the order of touchdowns" {
+  good = result(1, 4, 0, 1)
+  agreeing = result(2, 1, 0, 1)
+  uncovered = result(1, 2, 3, 8)
+  off_map = result(1, 3, 4, 5)
+  expect list(wafer_after([off_map, agreeing, good, uncovered])) == [
+    Conflict { reason: :outside_footprint, set_aside: agreeing, kept: good },
+    Conflict { reason: :outside_footprint, set_aside: uncovered, kept: none },
+    Conflict { reason: :not_on_map, set_aside: off_map, kept: none },
+  ]
+}
