@@ -1,0 +1,106 @@
+// Reads the wafer map and the sites' streams, which are both CSV.
+import csv
+import io
+import streams
+import ./results { Bin, BinNumber, Position, Result, Site, Touchdown }
+import ./wafer { Wafer }
+
+// What's wrong with an input, as a message for the user that names the file.
+pub data BadInput { message: Text }
+
+// What the bin numbers mean. A bin that's in neither list is a hard fail.
+pub data BinPlan { pass: List<BinNumber>, contact: List<BinNumber> }
+
+pub fn BinPlan.bin(self, number: BinNumber) -> Bin {
+  // A bin passes only if the engineer said that it does.
+  claim result.number == number
+  claim if result.kind is :pass { @pass.has(number) }
+  claim (result.kind is :hard_fail) == not (@pass.has(number) or @contact.has(number))
+
+  if @contact.has(number) { return Bin { number, kind: :contact } }
+  Bin { number, kind: if @pass.has(number) { :pass } else { :hard_fail } }
+}
+
+// A die has a row for each site that covers it, or a row with no site.
+data MapRow { x: Int, y: Int, site: Site? }
+MapRow is csv.Csv
+
+data StreamRow { site: Site, touchdown: Touchdown, x: Int, y: Int, bin: BinNumber }
+StreamRow is csv.Csv
+
+// Returns the untested wafer that a map describes.
+pub fn read_map(path: Path) -> Wafer fails BadInput {
+  var footprints = Map<Position, List<Site>>()
+  each_row<MapRow, BadInput>(path, (row, _) => {
+    edit sites = footprints.get_or_insert(Position { x: row.x, y: row.y }, [])
+    if row.site is some(site) { sites.push_unique(site) }
+  })
+
+  Wafer.new(footprints)
+}
+
+// Passes each of a stream's results to `handle` as soon as its line has arrived.
+pub fn read_stream<E>(path: Path, plan: BinPlan, handle: fn(Result) fails E) fails E | BadInput {
+  each_row<StreamRow, E>(path, (row, line) => {
+    position = Position { x: row.x, y: row.y }
+    handle(Result {
+      site: row.site,
+      touchdown: row.touchdown,
+      line,
+      position,
+      bin: plan.bin(row.bin),
+    })
+  })
+}
+
+// Calls `handle` with each row of a file or a pipe, and the number of its line.
+fn each_row<T: csv.Csv + Owned, E>(path: Path, handle: fn(T, Int) fails E) fails E | BadInput {
+  var reader = io.reader(path) catch e { fail BadInput { message: e.unquoted() } }
+  var rows = csv.named_line_reader(',')
+  var lines = streams.LineReader.new_fail_fast(rows.max_row_bytes)
+  while next_line(edit reader, edit lines) {
+    row = parse_line<T>(edit rows, lines.line_with_ending()) catch BadInput { message } {
+      fail BadInput { message: "{reader.name}: line {lines.number}: {message}" }
+    }
+
+    if row is some(found) { handle(found, lines.number) }
+  }
+
+  if rows.names.is_empty() {
+    fail BadInput { message: "{reader.name}: it ended before its header" }
+  }
+}
+
+fn next_line(edit reader: io.Reader, edit lines: streams.LineReader) -> Bool fails BadInput {
+  lines.next(() => reader.next()) catch e {
+    fail match e {
+      io.Error(failure) => BadInput { message: failure.unquoted() }
+      streams.LineTooLong(_) => BadInput { message: "{reader.name}: a line is too long" }
+    }
+  }
+}
+
+// Returns none for the header or a blank line.
+fn parse_line<T: csv.Csv + Owned>(edit rows: csv.LineReader, line: [u8]) -> T? fails BadInput {
+  // If a site dies partway through a line, a failing bin 17 could otherwise be read as bin 1.
+  if not line.ends_with("\n") {
+    fail BadInput { message: "it doesn't end with a newline, so it may have been cut off" }
+  }
+
+  match rows.add_line(line) {
+    :row => rows.decode<T>() catch e { fail BadInput { message: "{e.column}: {e.message}" } }
+    :invalid(kind) => fail BadInput { message: "{kind.message()}" }
+    :need_input => {
+      if rows.is_mid_row() { fail BadInput { message: "a quote isn't closed" } }
+      if not rows.names.is_empty() { check_header(rows.names, csv.column_names<T>()) }
+      none
+    }
+  }
+}
+
+// An unknown column isn't ignored, since it could be one that tells two wafers' dies apart.
+fn check_header(names: [Text], expected: [Text]) {
+  if names.sorted() != expected.sorted() {
+    fail BadInput { message: "the header has to be {expected.join(",")}, in any order" }
+  }
+}

@@ -1,0 +1,82 @@
+import system { FakeDisk }
+import ./samples { at, result, wafer_after }
+
+with Fs, Disk, FileInfo, FileControl = FakeDisk.new()
+
+const header = "site,touchdown,x,y,bin\n"
+
+fn map_of(text: Str) -> Wafer {
+  Fs.files["map"] = copy text.bytes
+  read_map("map")
+}
+
+fn results_of(contents: [u8]) -> List<Result> {
+  Fs.files["s"] = copy contents
+  var found = List<Result>()
+  read_stream("s", BinPlan { pass: [1, 2], contact: [8, 9] }, each => found.push(each))
+  found
+}
+
+fn complaint(contents: [u8]) -> Text {
+  _ = results_of(contents) catch e { return e.message }
+  "none"
+}
+
+test "a map gives each die the sites that cover it" {
+  expect map_of("x,y,site\n0,0,1\n1,0,1\n1,0,2\n1,0,2\n2,0,2\n3,0,\n").dies == wafer_after([]).dies
+}
+
+test "a map needs its site column" {
+  expect map_of("x,y\n0,0\n") fails BadInput {
+    message: "map: line 1: the header has to be x,y,site, in any order",
+  }
+}
+
+test "a stream's bins get their kinds from the plan" {
+  expect results_of("{header}1,1,0,0,8\n1,2,0,0,2\n1,3,-4,0,5\n")
+    == [result(1, 1, 0, 8, line: 2), result(1, 2, 0, 2, line: 3), result(1, 3, -4, 5, line: 4)]
+  expect results_of(header).is_empty()
+}
+
+test "a stream may have a byte-order mark, CR LF, quotes, blank lines and any order of columns" {
+  expect results_of("\u{feff}bin,y,x,touchdown,site\r\n\r\n\"5\",0,3,2,1\r\n")
+    == [result(1, 2, 3, 5, line: 3)]
+}
+
+test "a stream that was cut off is refused" {
+  expect complaint("") == "s: it ended before its header"
+  expect complaint("{header}1,1,0,0,1")
+    == "s: line 2: it doesn't end with a newline, so it may have been cut off"
+}
+
+test "a stream with a wafer column is refused" {
+  expect complaint("wafer,{header}")
+    == "s: line 1: the header has to be site,touchdown,x,y,bin, in any order"
+}
+
+test "a damaged row is refused, with its line" {
+  expect complaint("{header}1,1,0,0,-1\n") == "s: line 2: bin: can't be negative"
+  expect complaint("{header}1,1,0,0,\"1\n") == "s: line 2: a quote isn't closed"
+  expect complaint(header + "1".repeat(2_000_000)) == "s: a line is too long"
+
+  row = each("1,1,0,0", "1,1,0,0,", "1,1,0,0,1,1", "1,1,0.5,0,1", "1,99999999999999999999,0,0,1")
+  expect complaint("{header}1,1,0,0,1\n{row}\n").starts_with("s: line 3: ")
+}
+
+test "a stream that's cut anywhere never gives a result that wasn't sent" {
+  whole = "{header}1,1,0,0,17\n1,2,1,0,25\n"
+  cut = whole.bytes[..each(0..whole.size)]
+  found = results_of(cut) catch _ {
+    expect not cut.ends_with("\n")
+    return
+  }
+
+  expect found == results_of(whole).first_items(found.size)
+}
+
+test "a changed byte is read or refused, with no panic" (position: u8, byte: u8) {
+  var contents = concat([header, "1,1,0,0,17\n1,2,1,0,25\n"])
+  contents[Int(position) % contents.size] = byte
+  message = complaint(contents)
+  expect message == "none" or message.starts_with("s: ")
+}
