@@ -55,6 +55,19 @@ pub fn Wafer.count(self, group: Group) -> Int {
   @counts.get(group) else 0
 }
 
+// Returns the bins that hold at least one die, in no particular order.
+pub fn Wafer.bins(self) -> List<Bin> {
+  claim every _, die in @dies {
+    if die.bin() is some(bin) { result.has(bin) }
+  }
+
+  prove every _, die in @dies {
+    if die.bin() is some(bin) { @counts.get(:bin(bin)) is some(count) and count > 0 }
+  }
+
+  @counts.filter_map((group, count) => if group is :bin(bin) and count > 0 { bin } else { none })
+}
+
 pub fn Wafer.apply(edit self, new: Result) {
   spec is_covered = (old @dies).get(new.position) is some(die) and die.sites.has(new.site)
 

@@ -1,0 +1,59 @@
+// The three CSV files that a merge writes. Every cell is a number or a fixed word, so none needs
+// quoting.
+import ./conflicts { Conflict }
+import ./results { Result, Site }
+import ./wafer { Wafer }
+
+// Has a row for each die, in the order of the input map.
+pub fn map_csv(wafer: Wafer) -> Text {
+  var text = "x,y,bin,kind,site,touchdown\n"
+  for position, die in wafer.dies {
+    final = if die.kept is some(kept) { result_cells(kept) } else { ",untested,," }
+    text.add("{position.x},{position.y},{final}\n")
+  }
+
+  text
+}
+
+// Has the counts for the whole wafer, and then for each site on the map. A site with no dies still
+// has its total, so that a missing stream stands out.
+pub fn summary_csv(wafer: Wafer) -> Text {
+  var sites = Set<Site>()
+  for _, die in wafer.dies { sites.extend(die.sites) }
+  bins = wafer.bins().sorted_by(bin => bin.number)
+
+  var text = "site,bin,kind,dies\n"
+  for bin in bins {
+    text.add("all,{bin.number},{bin.kind.name},{wafer.count(:bin(bin))}\n")
+  }
+
+  text.add("all,,untested,{wafer.count(:untested)}\n")
+  text.add("all,,total,{wafer.dies.size}\n")
+
+  for site in sites.keys().sorted() {
+    for bin in bins {
+      count = wafer.count(:site_bin(site, bin))
+      if count > 0 { text.add("{site},{bin.number},{bin.kind.name},{count}\n") }
+    }
+
+    text.add("{site},,total,{wafer.count(:site(site))}\n")
+  }
+
+  text
+}
+
+pub fn conflicts_csv(found: [Conflict]) -> Text {
+  var text = "x,y,reason,bin,kind,site,touchdown,kept_bin,kept_kind,kept_site,kept_touchdown\n"
+  for conflict in found {
+    Conflict { reason, set_aside, kept } = conflict
+    position = set_aside.position
+    final = if kept is some(winner) { result_cells(winner) } else { ",,," }
+    text.add("{position.x},{position.y},{reason.name},{result_cells(set_aside)},{final}\n")
+  }
+
+  text
+}
+
+fn result_cells(result: Result) -> Text {
+  "{result.bin.number},{result.bin.kind.name},{result.site},{result.touchdown}"
+}
