@@ -3,7 +3,9 @@ import cli
 import error
 import file_trees
 import io
+import sockets
 import system
+import tasks
 import ./conflicts
 import ./input { BadInput, BinPlan }
 import ./merge
@@ -72,9 +74,9 @@ fn complain(exit_code: u8, message: Str) -> u8 {
   io.report(exit_code, "touchdown-merge: {system.unquoted_line(message)}")
 }
 
-fn main() -> u8 {
-  options = cli.read<Options>("touchdown-merge") catch e { return cli.report(e) }
+fn run(options: Options) -> u8 {
   conflict_count = merge_and_save(options) catch e {
+    if tasks.is_canceled() { return complain(3, "interrupted") }
     return match e {
       BadInput(bad) => complain(2, bad.message)
       error.Error(failure) => complain(3, "can't save: {failure.detail()}")
@@ -83,4 +85,13 @@ fn main() -> u8 {
 
   if conflict_count == 0 { return 0 }
   complain(1, "{conflict_count.with_noun("conflict", "conflicts")}, listed in conflicts.csv")
+}
+
+fn main() -> u8 {
+  options = cli.read<Options>("touchdown-merge") catch e { return cli.report(e) }
+
+  // A signal cancels the merge, which then removes its unfinished folder.
+  (exit_code, received) = sockets.until_signal([:int, :term, :hup], 5s, () => run(options))
+  if received is some(signal) { Signals.exit_with_signal(signal) }
+  exit_code
 }

@@ -23,3 +23,17 @@ wait
 [ "$code" = 2 ]
 grep -q 'two: line 2: .* cut off' err
 [ ! -e cut ]
+
+# A signal in the middle of a stream saves nothing, and leaves no unfinished folder.
+mkdir stopped
+"$PROGRAM" --contact 8 --out stopped/out map one 2> err &
+merger=$!
+exec 3> one  # This waits until the merger has opened the pipe.
+printf '%s\n1,1,0,0,1\n' $header >&3
+kill -TERM $merger
+code=0
+wait $merger || code=$?
+exec 3>&-
+[ "$code" = 143 ]
+grep -q interrupted err
+[ -z "$(ls -A stopped)" ]
