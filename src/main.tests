@@ -97,3 +97,93 @@ test "an output folder that can't be made is reported before any stream is read"
 test "whatever fails, all three reports are saved or none is" with scenarios {
   with_tool(() => check_all_or_nothing(command))
 }
+
+// The generated results use only a few values, so that they often meet on one die or one touchdown.
+type FewSites = Int where 1 <= it <= 3
+type FewTouchdowns = Int where 0 <= it <= 3
+type FewDies = Int where 0 <= it <= 3
+
+table SentBin | number: Int | kind: Str {
+  good        | 1           | "pass"
+  slow        | 2           | "pass"
+  leaky       | 5           | "hard_fail"
+  dead        | 12          | "hard_fail"
+  open        | 8           | "contact"
+  shorted     | 9           | "contact"
+}
+
+data Sent { site: FewSites, touchdown: FewTouchdowns, x: FewDies, bin: SentBin }
+
+fn Sent.is_covered(self) -> Bool { (@site, @x) is (1, 0) | (1, 1) | (2, 1) | (2, 2) }
+fn Sent.cells(self) -> Text { "{@bin.number},{@bin.kind},{@site},{@touchdown}" }
+
+// The model replays a die's results in the order in which they were measured.
+fn model_final(measured: [Sent], x: Int) -> Sent? {
+  var final: Sent? = none
+  for sent in measured.filter(sent => sent.x == x and sent.is_covered()) {
+    is_replaced = match final?.bin.kind else "untested" {
+      "hard_fail" => false
+      "pass" => sent.bin.kind == "hard_fail"
+      else => true
+    }
+
+    if is_replaced { final = sent }
+  }
+
+  final
+}
+
+fn model_conflict(measured: [Sent], sent: Sent) -> Text? {
+  final = model_final(measured, sent.x)
+  if sent.is_covered() and (sent.bin.kind == "contact" or final?.bin == sent.bin) { return none }
+
+  reason = match sent.x {
+    3 => "not_on_map"
+    else => if sent.is_covered() { "contradiction" } else { "outside_footprint" }
+  }
+
+  "{sent.x},0,{reason},{sent.cells()},{final.map(kept => kept.cells()) else ",,,"}"
+}
+
+fn model_bin_rows(label: Str, finals: [Sent]) -> List<Text> {
+  SentBin.all.sorted_by(bin => bin.number).filter_map(bin => {
+    count = finals.count(final => final.bin == bin)
+    if count > 0 { "{label},{bin.number},{bin.kind},{count}" } else { none }
+  })
+}
+
+fn model_summary(finals: [Sent]) -> List<Text> {
+  var lines = model_bin_rows("all", finals)
+  lines.append(["all,,untested,{3 - finals.size}", "all,,total,3"])
+  for site in [1, 2] {
+    own = finals.filter(final => final.site == site)
+    lines.append(model_bin_rows("{site}", own))
+    lines.push("{site},,total,{own.size}")
+  }
+
+  lines
+}
+
+test "all three reports match a simple model" (all_sent: List<Sent>) with scenarios {
+  measured = all_sent.sorted_by(sent => (sent.touchdown, sent.site))
+  expected_conflicts = measured.filter_map(sent => model_conflict(measured, sent))
+  expected_map = [0, 1, 2].map(x => {
+    "{x},0,{model_final(measured, x).map(kept => kept.cells()) else ",untested,,"}"
+  })
+
+  with_tool(() => {
+    for site in 1..=3 {
+      lines = all_sent
+        .filter(sent => sent.site == site)
+        .map(sent => "{site},{sent.touchdown},{sent.x},0,{sent.bin.number}\n")
+      write_file("site{site}", header + lines.join(""))
+    }
+
+    streams = each("site1 site2 site3", "site3 site2 site1")
+    outcome = run_command("--pass 1 --pass 2 --contact 8 --contact 9 --out out map {streams}")
+    expect outcome.exit_code == if expected_conflicts.is_empty() { 0 } else { 1 }
+    expect rows("map") == expected_map
+    expect rows("summary") == model_summary([0, 1, 2].filter_map(x => model_final(measured, x)))
+    expect rows("conflicts") == expected_conflicts
+  })
+}
