@@ -1,0 +1,34 @@
+#!/bin/sh
+# Merges a wafer of a million dies from 64 sites, and checks the summary against a count of the map.
+set -eu
+
+# One die in 10 fails contact and is retested. Of the retests, one in 10 is a hard fail, which a
+# neighboring site then contradicts.
+awk 'BEGIN {
+  print "x,y,site" > "map"
+  for (site = 0; site < 64; site++) print "site,touchdown,x,y,bin" > ("site" site)
+  for (die = 0; die < 1000000; die++) {
+    place = (die % 1000) "," int(die / 1000); site = die % 64; step = int(die / 64) * 3
+    print place "," site > "map"
+    print site "," step "," place "," (die % 10 ? 1 : 8) > ("site" site)
+    if (die % 10) continue
+    print site "," (step + 1) "," place "," (die % 100 ? 1 : 5) > ("site" site)
+    if (die % 100) continue
+    neighbor = (site + 1) % 64
+    print place "," neighbor > "map"
+    print neighbor "," (step + 2) "," place ",1" > ("site" neighbor)
+  }
+}'
+
+code=0
+"$PROGRAM" --contact 8 --out merged map site* 2> err || code=$?
+[ "$code" = 1 ]
+[ "$(grep -c ',contradiction,1,pass,.*,5,hard_fail,' merged/conflicts.csv)" = 10000 ]
+[ "$(wc -l < merged/conflicts.csv)" -eq 10001 ]
+
+grep '^all,' merged/summary.csv > totals
+printf 'all,1,pass,990000\nall,5,hard_fail,10000\nall,,untested,0\nall,,total,1000000\n' | diff - totals
+
+awk -F, 'NR > 1 { n[$5 "," $3 "," $4]++; n[$5 ",,total"]++ } END { for (k in n) print k "," n[k] }' \
+  merged/map.csv | sort > counted
+grep '^[0-9]' merged/summary.csv | sort | diff counted -
