@@ -15,3 +15,17 @@
 5. A result from a site whose footprint doesn't cover the die never changes the map, and is always listed as a conflict.
 6. No contradiction is hidden: a pass or a hard fail that disagrees with the die's final bin is listed, with both sites and both touchdowns.
 7. The same streams give the same files, whichever site is faster.
+
+## Other rules
+- Results with the same touchdown number are taken in the order of their sites, and then of their lines.
+- A contact failure never replaces a pass, and from a site that covers the die it's never a conflict. Nor is a result that repeats the die's final bin.
+- Two different passing bins contradict each other, and so do two different hard fails.
+- A row's `site` says whose result it is, so one stream may carry several sites. The same stream can't be given twice.
+- Sites, touchdowns and bins are whole numbers from 0. Coordinates may be negative.
+- An input needs its header, with exactly its columns in any order. Blank lines are skipped, and a line may be as long as the CSV library's limit of 1 MiB.
+- One damaged line ends the merge with nothing saved, since it could have been a hard fail. So does a last line with no newline, since bin 17 could have been cut to bin 1.
+- A stream has no end marker. One that stops after a whole line counts as finished, and the dies that it didn't reach keep the results that they have, if any.
+- map.csv follows the input map's order, and conflicts.csv is in the order of touchdowns.
+- The summary leaves out empty bins, but has a total for every site on the map.
+- An output folder that exists or can't be made is refused before any stream is read.
+- Ctrl-C or SIGTERM while the streams are being read saves nothing.
