@@ -23,7 +23,14 @@ pub type Die {
 pub fn Die.untested(take sites: List<Site>) -> Die { Die { sites } }
 
 // Returns the final bin, or none if the die is untested.
-pub fn Die.bin(self) -> Bin? { @kept?.bin }
+pub fn Die.bin(self) -> Bin? {
+  claim (result is none) == @results.is_empty()
+  claim if result is some(bin) {
+    any each in @results { each.bin == bin and @kept == each }
+  }
+
+  @kept?.bin
+}
 
 pub fn Die.record(edit self, new: Result) {
   proved require @sites.has(new.site)
