@@ -54,6 +54,57 @@ test "a merge with conflicts saves its reports and exits with 1" with scenarios 
   })
 }
 
+test "the reports keep x and y, keep the dies in order and sort the sites" with scenarios {
+  with_tool(() => {
+    write_file("map", "x,y,site\n3,-2,10\n-2,3,9\n3,4,\n-2,3,10\n-2,-5,2\n")
+    write_file("a", "{header}10,1,3,-2,1\n10,2,-2,3,1\n10,3,-2,-5,6\n")
+    write_file("b", "{header}9,1,-2,3,12\n2,1,-2,-5,5\n2,2,4,3,1\n")
+    expect run_command(command).exit_code == 1
+    expect rows("map") == [
+      "3,-2,1,pass,10,1",
+      "-2,3,12,hard_fail,9,1",
+      "3,4,,untested,,",
+      "-2,-5,5,hard_fail,2,1",
+    ]
+    expect rows("summary") == [
+      "all,1,pass,1",
+      "all,5,hard_fail,1",
+      "all,12,hard_fail,1",
+      "all,,untested,1",
+      "all,,total,4",
+      "2,5,hard_fail,1",
+      "2,,total,1",
+      "9,12,hard_fail,1",
+      "9,,total,1",
+      "10,1,pass,1",
+      "10,,total,1",
+    ]
+    expect rows("conflicts") == [
+      "4,3,not_on_map,1,pass,2,2,,,,",
+      "-2,3,contradiction,1,pass,10,2,12,hard_fail,9,1",
+      "-2,-5,outside_footprint,6,hard_fail,10,3,5,hard_fail,2,1",
+    ]
+  })
+}
+
+test "one site's results in two streams give the same reports in either order" with scenarios {
+  with_tool(() => {
+    // On each line, the two streams have the same site and touchdown. They differ only in y, then
+    // only in x, and then only in the bin.
+    write_file("a", "{header}1,1,7,5,1\n1,2,7,5,1\n1,3,0,0,6\n1,4,1,0,9\n")
+    write_file("b", "{header}1,1,7,4,1\n1,2,6,5,1\n1,3,0,0,5\n1,4,1,0,8\n")
+    expect run_command("--contact 8 --contact 9 --out out map {each("a b", "b a")}").exit_code == 1
+    expect rows("map") == ["0,0,5,hard_fail,1,3", "1,0,9,contact,1,4", "2,0,,untested,,"]
+    expect rows("conflicts") == [
+      "7,4,not_on_map,1,pass,1,1,,,,",
+      "7,5,not_on_map,1,pass,1,1,,,,",
+      "6,5,not_on_map,1,pass,1,2,,,,",
+      "7,5,not_on_map,1,pass,1,2,,,,",
+      "0,0,contradiction,6,hard_fail,1,3,5,hard_fail,1,3",
+    ]
+  })
+}
+
 test "bad input exits with 2 and saves nothing" with scenarios {
   with_tool(() => {
     expect_refusal("{command} c", 2, "c: no such file or folder")
@@ -98,10 +149,24 @@ test "whatever fails, all three reports are saved or none is" with scenarios {
   with_tool(() => check_all_or_nothing(command))
 }
 
-// The generated results use only a few values, so that they often meet on one die or one touchdown.
-type FewSites = Int where 1 <= it <= 3
+// The generated rows use only a few values, so that they often meet on one die or one touchdown.
+// Sites 10 and 2 are in a different order as numbers than as text.
+table FewSites | number: Int {
+  ten          | 10
+  two          | 2
+  three        | 3
+}
+
+// Some dies share a row or a column, and some are each other's mirror image.
+table FewDies | x: Int | y: Int {
+  east        | 2      | -1
+  north       | -1     | 2
+  corner      | -1     | -1
+  center      | 0      | 2
+}
+
 type FewTouchdowns = Int where 0 <= it <= 3
-type FewDies = Int where 0 <= it <= 3
+type FewStreams = Int where 1 <= it <= 3
 
 table SentBin | number: Int | kind: Str {
   good        | 1           | "pass"
@@ -112,15 +177,40 @@ table SentBin | number: Int | kind: Str {
   shorted     | 9           | "contact"
 }
 
-data Sent { site: FewSites, touchdown: FewTouchdowns, x: FewDies, bin: SentBin }
+// A row of the wafer map.
+data Cover { die: FewDies, site: FewSites? }
 
-fn Sent.is_covered(self) -> Bool { (@site, @x) is (1, 0) | (1, 1) | (2, 1) | (2, 2) }
-fn Sent.cells(self) -> Text { "{@bin.number},{@bin.kind},{@site},{@touchdown}" }
+// A row of a stream. Any stream may carry any site's results.
+data Sent {
+  stream: FewStreams,
+  site: FewSites,
+  touchdown: FewTouchdowns,
+  die: FewDies,
+  bin: SentBin,
+}
+
+fn FewDies.cells(self) -> Text { "{@x},{@y}" }
+fn Sent.cells(self) -> Text { "{@bin.number},{@bin.kind},{@site.number},{@touchdown}" }
+fn Sent.is_covered(self, map: [Cover]) -> Bool { map.has(Cover { die: @die, site: @site }) }
+
+// Returns the results in the order in which they count as measured.
+fn model_measured(all_sent: [Sent]) -> List<Sent> {
+  var with_lines = List<(Sent, Int)>()
+  for index, sent in all_sent {
+    with_lines.push((sent, all_sent[..index].count(earlier => earlier.stream == sent.stream)))
+  }
+
+  with_lines.sort_by(((sent, line)) => {
+    (sent.touchdown, sent.site.number, line, sent.bin.number, sent.die.y, sent.die.x)
+  })
+
+  with_lines.map(((sent, _)) => sent)
+}
 
 // The model replays a die's results in the order in which they were measured.
-fn model_final(measured: [Sent], x: Int) -> Sent? {
+fn model_final(map: [Cover], measured: [Sent], die: FewDies) -> Sent? {
   var final: Sent? = none
-  for sent in measured.filter(sent => sent.x == x and sent.is_covered()) {
+  for sent in measured.filter(sent => sent.die == die and sent.is_covered(map)) {
     is_replaced = match final?.bin.kind else "untested" {
       "hard_fail" => false
       "pass" => sent.bin.kind == "hard_fail"
@@ -133,16 +223,16 @@ fn model_final(measured: [Sent], x: Int) -> Sent? {
   final
 }
 
-fn model_conflict(measured: [Sent], sent: Sent) -> Text? {
-  final = model_final(measured, sent.x)
-  if sent.is_covered() and (sent.bin.kind == "contact" or final?.bin == sent.bin) { return none }
+fn model_conflict(map: [Cover], measured: [Sent], sent: Sent) -> Text? {
+  final = model_final(map, measured, sent.die)
+  if sent.is_covered(map) and (sent.bin.kind == "contact" or final?.bin == sent.bin) { return none }
 
-  reason = match sent.x {
-    3 => "not_on_map"
-    else => if sent.is_covered() { "contradiction" } else { "outside_footprint" }
+  reason = match map.any(row => row.die == sent.die) {
+    true => if sent.is_covered(map) { "contradiction" } else { "outside_footprint" }
+    false => "not_on_map"
   }
 
-  "{sent.x},0,{reason},{sent.cells()},{final.map(kept => kept.cells()) else ",,,"}"
+  "{sent.die.cells()},{reason},{sent.cells()},{final.map(kept => kept.cells()) else ",,,"}"
 }
 
 fn model_bin_rows(label: Str, finals: [Sent]) -> List<Text> {
@@ -152,38 +242,66 @@ fn model_bin_rows(label: Str, finals: [Sent]) -> List<Text> {
   })
 }
 
-fn model_summary(finals: [Sent]) -> List<Text> {
+fn model_summary(map: [Cover], die_count: Int, finals: [Sent]) -> List<Text> {
   var lines = model_bin_rows("all", finals)
-  lines.append(["all,,untested,{3 - finals.size}", "all,,total,3"])
-  for site in [1, 2] {
+  lines.append(["all,,untested,{die_count - finals.size}", "all,,total,{die_count}"])
+  for site in [FewSites.two, :three, :ten].filter(site => map.any(row => row.site == site)) {
     own = finals.filter(final => final.site == site)
-    lines.append(model_bin_rows("{site}", own))
-    lines.push("{site},,total,{own.size}")
+    lines.append(model_bin_rows("{site.number}", own))
+    lines.push("{site.number},,total,{own.size}")
   }
 
   lines
 }
 
-test "all three reports match a simple model" (all_sent: List<Sent>) with scenarios {
-  measured = all_sent.sorted_by(sent => (sent.touchdown, sent.site))
-  expected_conflicts = measured.filter_map(sent => model_conflict(measured, sent))
-  expected_map = [0, 1, 2].map(x => {
-    "{x},0,{model_final(measured, x).map(kept => kept.cells()) else ",untested,,"}"
+fn write_inputs(map: [Cover], all_sent: [Sent]) {
+  map_lines = map.map(row => {
+    "{row.die.cells()},{row.site.map(site => "{site.number}") else ""}\n"
+  })
+
+  write_file("map", "x,y,site\n" + map_lines.join(""))
+
+  for stream in 1..=3 {
+    lines = all_sent
+      .filter(sent => sent.stream == stream)
+      .map(sent => "{sent.site.number},{sent.touchdown},{sent.die.cells()},{sent.bin.number}\n")
+    write_file("s{stream}", header + lines.join(""))
+  }
+}
+
+fn expect_model_reports(map: [Cover], all_sent: [Sent]) {
+  var dies = List<FewDies>()
+  for row in map { dies.push_unique(row.die) }
+
+  measured = model_measured(all_sent)
+  finals = dies.filter_map(die => model_final(map, measured, die))
+  expected_conflicts = measured.filter_map(sent => model_conflict(map, measured, sent))
+  expected_map = dies.map(die => {
+    "{die.cells()},{model_final(map, measured, die).map(kept => kept.cells()) else ",untested,,"}"
   })
 
   with_tool(() => {
-    for site in 1..=3 {
-      lines = all_sent
-        .filter(sent => sent.site == site)
-        .map(sent => "{site},{sent.touchdown},{sent.x},0,{sent.bin.number}\n")
-      write_file("site{site}", header + lines.join(""))
-    }
-
-    streams = each("site1 site2 site3", "site3 site2 site1")
+    write_inputs(map, all_sent)
+    streams = each("s1 s2 s3", "s3 s2 s1")
     outcome = run_command("--pass 1 --pass 2 --contact 8 --contact 9 --out out map {streams}")
     expect outcome.exit_code == if expected_conflicts.is_empty() { 0 } else { 1 }
     expect rows("map") == expected_map
-    expect rows("summary") == model_summary([0, 1, 2].filter_map(x => model_final(measured, x)))
+    expect rows("summary") == model_summary(map, dies.size, finals)
     expect rows("conflicts") == expected_conflicts
   })
+}
+
+test "all three reports match a simple model" (all_sent: List<Sent>) with scenarios {
+  // Neither the dies nor the sites are in order. Site 3 covers nothing, and one die is left out.
+  map = [
+    Cover { die: :north, site: :ten },
+    Cover { die: :east, site: :ten },
+    Cover { die: :corner, site: :two },
+    Cover { die: :east, site: :two },
+  ]
+  expect_model_reports(map, all_sent)
+}
+
+test "they match it for any wafer map" (map: List<Cover>, all_sent: List<Sent>) with scenarios {
+  expect_model_reports(map, all_sent)
 }
