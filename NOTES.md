@@ -28,4 +28,4 @@
 - map.csv follows the input map's order, and conflicts.csv is in the order of touchdowns. Conflicts that tie in touchdown, site, line and bin are in the order of y, and then of x.
 - The summary leaves out empty bins, but has a total for every site on the map. Its sites and bins are in numerical order.
 - An output folder that exists or can't be made is refused before any stream is read.
-- Ctrl-C or SIGTERM while the streams are being read saves nothing.
+- Ctrl-C, SIGTERM or a hang-up while the streams are being read saves nothing, and leaves no unfinished folder.

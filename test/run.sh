@@ -25,15 +25,24 @@ grep -q 'two: line 2: .* cut off' err
 [ ! -e cut ]
 
 # A signal in the middle of a stream saves nothing, and leaves no unfinished folder.
-mkdir stopped
-"$PROGRAM" --contact 8 --out stopped/out map one 2> err &
-merger=$!
-exec 3> one  # This waits until the merger has opened the pipe.
-printf '%s\n1,1,0,0,1\n' $header >&3
-kill -TERM $merger
-code=0
-wait $merger || code=$?
-exec 3>&-
-[ "$code" = 143 ]
-grep -q interrupted err
-[ -z "$(ls -A stopped)" ]
+expect_stop() {
+  signal=$1 expected_code=$2
+  mkdir "$signal"
+
+  # A shell starts a background job with SIGINT ignored, and nohup does the same for SIGHUP.
+  env --default-signal "$PROGRAM" --contact 8 --out "$signal/out" map one 2> err &
+  merger=$!
+  exec 3> one  # This waits until the merger has opened the pipe.
+  printf '%s\n1,1,0,0,1\n' $header >&3
+  kill -s "$signal" $merger
+  code=0
+  wait $merger || code=$?
+  exec 3>&-
+  [ "$code" = "$expected_code" ]
+  grep -q interrupted err
+  [ -z "$(ls -A "$signal")" ]
+}
+
+expect_stop INT 130
+expect_stop TERM 143
+expect_stop HUP 129
