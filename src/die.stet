@@ -56,9 +56,37 @@ pub proof fn contact_failure_gives_way(die: Die, other: Result) {
   }
 }
 
-// The same results give the same bin from the same site, in whatever order they arrived.
+// A good die isn't scrapped: one that passed, and never failed hard, ends as a pass.
+pub proof fn pass_stands(die: Die, passed: Result) {
+  require die.results.has(passed), passed.bin.kind is :pass
+  require every each in die.results { each.bin.kind is not :hard_fail }
+  claim die.kept is some(kept) and kept.bin.kind is :pass
+}
+
+// Spells out the order apart from `Result.order`, so that a slip there can't change it too.
+pub spec fn is_earlier(a: Result, b: Result) -> Bool {
+  if a.touchdown != b.touchdown { return a.touchdown < b.touchdown }
+  if a.site != b.site { return a.site < b.site }
+  if a.line != b.line { return a.line < b.line }
+  a.bin.number < b.bin.number
+}
+
+// Of several hard fails or passes a die keeps the earliest, and of contact failures the latest.
+pub proof fn ties_go_by_time(die: Die, other: Result) {
+  require die.results.has(other)
+  claim if die.kept is some(kept) and kept.bin.kind == other.bin.kind {
+    if kept.bin.kind is :contact {
+      not is_earlier(kept, other)
+    } else {
+      not is_earlier(other, kept)
+    }
+  }
+}
+
+// The same results leave a die with the same one kept, in whatever order they arrived.
 pub proof fn arrival_order_is_ignored(a: Die, b: Die) {
   require every each in a.results { b.results.has(each) }
   require every each in b.results { a.results.has(each) }
   claim a.bin() == b.bin() and a.kept?.site == b.kept?.site
+  claim if a.kept?.position == b.kept?.position { a.kept == b.kept }
 }
