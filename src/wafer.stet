@@ -13,6 +13,9 @@ pub type Wafer {
 
   // The results from a site whose footprint doesn't cover the die.
   pub readonly strays: List<Result> = [],
+
+  // Every result that has been applied, in the order of arrival.
+  pub readonly arrived: ProofOnly<List<Result>> = proof_only([]),
 }
   // Every count in the summary equals the map's total.
   claim every group: Group {
@@ -23,6 +26,20 @@ pub type Wafer {
   claim every position, die in @dies {
     every each in die.results { each.position == position }
   }
+
+  // No result is lost, repeated or made up: each is with its die, or else with the strays.
+  claim every position, die in @dies {
+    die.results == @arrived.filter(each => each.position == position and die.sites.has(each.site))
+  }
+
+  claim every each: Result {
+    @strays.count_of(each) == if is_covered(@dies, each) { 0 } else { @arrived.count_of(each) }
+  }
+
+// Whether a result's die is on the map, and in the footprint of its site.
+pub spec fn is_covered(dies: Map<Position, Die>, each: Result) -> Bool {
+  dies.get(each.position) is some(die) and die.sites.has(each.site)
+}
 
 spec fn is_in(kept: Result?, group: Group) -> Bool {
   match group {
@@ -35,7 +52,8 @@ spec fn is_in(kept: Result?, group: Group) -> Bool {
 
 // Returns an untested wafer. `footprints` has the sites that cover each die.
 pub fn Wafer.new(footprints: Map<Position, List<Site>>) -> Wafer {
-  claim result.strays.is_empty()
+  claim result.strays.is_empty() and result.arrived.size == 0
+  claim result.dies.keys() == footprints.keys()
   claim every position: Position {
     result.dies.get(position) == footprints.get(position).map(sites => Die.untested(sites))
   }
@@ -69,15 +87,18 @@ pub fn Wafer.bins(self) -> List<Bin> {
 }
 
 pub fn Wafer.apply(edit self, new: Result) {
-  spec is_covered = (old @dies).get(new.position) is some(die) and die.sites.has(new.site)
+  claim @arrived == old @arrived + [new]
+
+  // No die is added, dropped or moved.
+  claim @dies.keys() == (old @dies).keys()
 
   // A result from outside its site's footprint is set aside, and changes nothing else.
-  claim if not is_covered {
-    identical(self, Wafer { ..old self, strays: old @strays + [new] })
+  claim if not is_covered(old @dies, new) {
+    identical(self, Wafer { ..old self, strays: old @strays + [new], arrived: @arrived })
   }
 
   // Any other result is added to its die's, and no other die changes.
-  claim if is_covered {
+  claim if is_covered(old @dies, new) {
     @strays == old @strays
       and @dies[new.position].results == (old @dies)[new.position].results + [new]
       and @dies[new.position].sites == (old @dies)[new.position].sites
@@ -87,6 +108,7 @@ pub fn Wafer.apply(edit self, new: Result) {
     other == new.position or @dies.get(other) == (old @dies).get(other)
   }
 
+  @arrived = proof_only(@arrived + [new])
   if edit @dies.get(new.position) is some(die) and die.sites.has(new.site) {
     adjust(edit @counts, die.kept, -1)
     die.record(new)
