@@ -8,6 +8,25 @@ pub type Reason = contradiction | outside_footprint | not_on_map
 // `kept` is the result that gives the same die its final bin, if it has one.
 pub data Conflict { reason: Reason, set_aside: Result, kept: Result? }
 
+// The conflict that a result should be listed as, if any.
+pub spec fn conflict_for(wafer: Wafer, each: Result) -> Conflict? {
+  die = wafer.dies.get(each.position)
+    else return Conflict { reason: :not_on_map, set_aside: each, kept: none }
+
+  if not die.sites.has(each.site) {
+    return Conflict { reason: :outside_footprint, set_aside: each, kept: die.kept }
+  }
+
+  if each.bin.kind is :contact or die.kept?.bin == each.bin { return none }
+  Conflict { reason: :contradiction, set_aside: each, kept: die.kept }
+}
+
+// How often a conflict should be listed: once for each time that its result arrived.
+pub spec fn times_due(wafer: Wafer, conflict: Conflict) -> Int {
+  is_due = conflict_for(wafer, conflict.set_aside) == conflict
+  if is_due { wafer.arrived.count_of(conflict.set_aside) } else { 0 }
+}
+
 // Returns the conflicts in the order of their touchdowns. They're worked out from the whole
 // history, since a result that's kept for now may be set aside by one that's still to arrive.
 pub fn list(wafer: Wafer) -> List<Conflict> {
@@ -27,14 +46,33 @@ pub fn list(wafer: Wafer) -> List<Conflict> {
     }
   }
 
+  // Nothing else is listed, nothing is repeated, and each has the right reason and kept result.
+  claim every conflict: Conflict { result.count_of(conflict) == times_due(wafer, conflict) }
+
   var conflicts = wafer.strays.map(stray => stray_conflict(wafer, stray))
-  for _, die in wafer.dies { conflicts.append(contradictions(die)) }
+  proof strays_are_counted(wafer, wafer.strays)
+  for _, die in wafer.dies {
+    invariant every conflict: Conflict {
+      is_left = conflict.reason is :contradiction and _rest.has(conflict.set_aside.position)
+      conflicts.count_of(conflict) == if is_left { 0 } else { times_due(wafer, conflict) }
+    }
+
+    conflicts.append(contradictions(die))
+  }
 
   conflicts.sort_by(Conflict { set_aside, .. } => {
     (set_aside.order(), set_aside.position.y, set_aside.position.x)
   })
 
   conflicts
+}
+
+proof fn strays_are_counted(wafer: Wafer, strays: [Result]) {
+  claim every conflict: Conflict {
+    is_made = stray_conflict(wafer, conflict.set_aside) == conflict
+    strays.map(stray => stray_conflict(wafer, stray)).count_of(conflict)
+      == if is_made { strays.count_of(conflict.set_aside) } else { 0 }
+  }
 }
 
 fn stray_conflict(wafer: Wafer, stray: Result) -> Conflict {
@@ -46,6 +84,15 @@ fn stray_conflict(wafer: Wafer, stray: Result) -> Conflict {
 
 // A contact failure contradicts nothing, because it didn't measure the die.
 fn contradictions(die: Die) -> List<Conflict> {
+  claim every conflict: Conflict {
+    each = conflict.set_aside
+    is_made = conflict.reason is :contradiction
+      and conflict.kept == die.kept
+      and each.bin.kind is not :contact
+      and die.kept?.bin != each.bin
+    result.count_of(conflict) == if is_made { die.results.count_of(each) } else { 0 }
+  }
+
   die.results
     .filter(each => each.bin.kind is not :contact and die.bin() != each.bin)
     .map(each => Conflict { reason: :contradiction, set_aside: each, kept: die.kept })
