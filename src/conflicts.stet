@@ -1,7 +1,7 @@
 // The conflict list: the results that were set aside, and why.
-import ./die { Die }
+import ./die { Die, is_earlier }
 import ./results { Result }
-import ./wafer { Wafer }
+import ./wafer { Wafer, arrival_order_keeps_map, differ_only_in_arrival }
 
 pub type Reason = contradiction | outside_footprint | not_on_map
 
@@ -27,6 +27,14 @@ pub spec fn times_due(wafer: Wafer, conflict: Conflict) -> Int {
   if is_due { wafer.arrived.count_of(conflict.set_aside) } else { 0 }
 }
 
+// Two streams can carry results from one site that differ only in their dies.
+spec fn is_listed_before(first: Conflict, second: Conflict) -> Bool {
+  a = first.set_aside
+  b = second.set_aside
+  if is_earlier(a, b) or is_earlier(b, a) { return is_earlier(a, b) }
+  (a.position.y, a.position.x) < (b.position.y, b.position.x)
+}
+
 // Returns the conflicts in the order of their touchdowns. They're worked out from the whole
 // history, since a result that's kept for now may be set aside by one that's still to arrive.
 pub fn list(wafer: Wafer) -> List<Conflict> {
@@ -48,6 +56,7 @@ pub fn list(wafer: Wafer) -> List<Conflict> {
 
   // Nothing else is listed, nothing is repeated, and each has the right reason and kept result.
   claim every conflict: Conflict { result.count_of(conflict) == times_due(wafer, conflict) }
+  claim result.sorted(is_listed_before)
 
   var conflicts = wafer.strays.map(stray => stray_conflict(wafer, stray))
   proof strays_are_counted(wafer, wafer.strays)
@@ -65,6 +74,17 @@ pub fn list(wafer: Wafer) -> List<Conflict> {
   })
 
   conflicts
+}
+
+// The same results give the same list, whichever site is faster.
+pub proof fn arrival_order_keeps_list(a: Wafer, b: Wafer) {
+  require differ_only_in_arrival(a, b)
+  claim list(a) == list(b)
+
+  arrival_order_keeps_map(a, b)
+  prove every conflict: Conflict { times_due(a, conflict) == times_due(b, conflict) }
+  prove is_permutation(list(a), list(b))
+  permutation_sorted(list(a), list(b), is_listed_before)
 }
 
 proof fn strays_are_counted(wafer: Wafer, strays: [Result]) {

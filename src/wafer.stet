@@ -1,6 +1,6 @@
 // The wafer map, and the summary counts that are kept in step with it.
 import maps
-import ./die { Die }
+import ./die { Die, arrival_order_is_ignored }
 import ./results { Bin, Position, Result, Site }
 
 // The dies that one of the summary's counts is about. A site's dies are those whose final bin came
@@ -131,5 +131,27 @@ fn adjust(edit counts: Map<Group, Int>, kept: Result?, change: Int) {
     counts.get_or_insert(:site_bin(site, bin), 0) += change
   } else {
     counts.get_or_insert(:untested, 0) += change
+  }
+}
+
+// Whether two merges had the same wafer map and the same results, perhaps in another order. A bin
+// number has one kind throughout, as it does under one `BinPlan`.
+pub spec fn differ_only_in_arrival(a: Wafer, b: Wafer) -> Bool {
+  a.dies.keys() == b.dies.keys()
+    and (every position, die in a.dies { b.dies.get(position)?.sites == die.sites })
+    and is_permutation(a.arrived, b.arrived)
+    and every one in a.arrived {
+      every other in a.arrived {
+        if one.bin.number == other.bin.number { one.bin == other.bin }
+      }
+    }
+}
+
+// Each die keeps the same result, whichever site is faster.
+pub proof fn arrival_order_keeps_map(a: Wafer, b: Wafer) {
+  require differ_only_in_arrival(a, b)
+  claim every position: Position { a.dies.has(position) == b.dies.has(position) }
+  claim every position, die in a.dies { b.dies[position].kept == die.kept } by {
+    arrival_order_is_ignored(die, b.dies[position])
   }
 }
