@@ -1,11 +1,21 @@
 // The three CSV files that a merge writes. Every cell is a number or a fixed word, so none needs
 // quoting.
 import ./conflicts { Conflict }
-import ./results { Result, Site }
+import ./results { Position, Result, Site }
 import ./wafer { Wafer }
+
+spec fn map_row(position: Position, kept: Result?) -> [u8] {
+  "{position.x},{position.y},".bytes
+    + (if kept is some(it) { cells(it) } else { ",untested,,".bytes })
+    + "\n".bytes
+}
 
 // Has a row for each die, in the order of the input map.
 pub fn map_csv(wafer: Wafer) -> Text {
+  claim result.bytes
+    == "x,y,bin,kind,site,touchdown\n".bytes
+      + wafer.dies.entry_list().flat_map(entry => map_row(entry.key, entry.value.kept))
+
   var text = "x,y,bin,kind,site,touchdown\n"
   for position, die in wafer.dies {
     final = if die.kept is some(kept) { result_cells(kept) } else { ",untested,," }
@@ -42,7 +52,20 @@ pub fn summary_csv(wafer: Wafer) -> Text {
   text
 }
 
+spec fn conflict_row(conflict: Conflict) -> [u8] {
+  position = conflict.set_aside.position
+  "{position.x},{position.y},{conflict.reason.name},".bytes
+    + cells(conflict.set_aside)
+    + ",".bytes
+    + (if conflict.kept is some(it) { cells(it) } else { ",,,".bytes })
+    + "\n".bytes
+}
+
 pub fn conflicts_csv(found: [Conflict]) -> Text {
+  claim result.bytes
+    == "x,y,reason,bin,kind,site,touchdown,kept_bin,kept_kind,kept_site,kept_touchdown\n".bytes
+      + found.flat_map(conflict_row)
+
   var text = "x,y,reason,bin,kind,site,touchdown,kept_bin,kept_kind,kept_site,kept_touchdown\n"
   for conflict in found {
     Conflict { reason, set_aside, kept } = conflict
@@ -52,6 +75,11 @@ pub fn conflicts_csv(found: [Conflict]) -> Text {
   }
 
   text
+}
+
+// The claims' own copy of `result_cells`.
+spec fn cells(each: Result) -> [u8] {
+  "{each.bin.number},{each.bin.kind.name},{each.site},{each.touchdown}".bytes
 }
 
 fn result_cells(result: Result) -> Text {
