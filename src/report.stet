@@ -1,7 +1,7 @@
 // The three CSV files that a merge writes. Every cell is a number or a fixed word, so none needs
 // quoting.
 import ./conflicts { Conflict }
-import ./results { Position, Result, Site }
+import ./results { Bin, Position, Result, Site }
 import ./wafer { Wafer }
 
 spec fn map_row(position: Position, kept: Result?) -> [u8] {
@@ -25,30 +25,60 @@ pub fn map_csv(wafer: Wafer) -> Text {
   text
 }
 
+// The summary's rows, with each number counted from the same dies that map.csv shows.
+spec fn wafer_rows(wafer: Wafer, bins: [Bin]) -> [u8] {
+  bins.flat_map(bin => "all,{bin.number},{bin.kind.name},{wafer.total(:bin(bin))}\n".bytes)
+    + "all,,untested,{wafer.total(:untested)}\n".bytes
+    + "all,,total,{wafer.dies.size}\n".bytes
+}
+
+spec fn site_rows(wafer: Wafer, site: Site, bins: [Bin]) -> [u8] {
+  bins.flat_map(bin => site_bin_row(wafer, site, bin))
+    + "{site},,total,{wafer.total(:site(site))}\n".bytes
+}
+
+spec fn site_bin_row(wafer: Wafer, site: Site, bin: Bin) -> [u8] {
+  total = wafer.total(:site_bin(site, bin))
+  if total > 0 { "{site},{bin.number},{bin.kind.name},{total}\n".bytes } else { [] }
+}
+
 // Has the counts for the whole wafer, and then for each site on the map. A site with no dies still
 // has its total, so that a missing stream stands out.
 pub fn summary_csv(wafer: Wafer) -> Text {
-  var sites = Set<Site>()
-  for _, die in wafer.dies { sites.extend(die.sites) }
-  bins = wafer.bins().sorted_by(bin => bin.number)
+  claim result.bytes
+    == "site,bin,kind,dies\n".bytes
+      + wafer_rows(wafer, wafer.bins())
+      + wafer.sites().flat_map(site => site_rows(wafer, site, wafer.bins()))
 
-  var text = "site,bin,kind,dies\n"
+  bins = wafer.bins()
+  var text = "site,bin,kind,dies\n" + wafer_counts(wafer, bins)
+  for site in wafer.sites() { text.add(site_counts(wafer, site, bins)) }
+  text
+}
+
+fn wafer_counts(wafer: Wafer, bins: [Bin]) -> Text {
+  claim result.bytes == wafer_rows(wafer, bins)
+
+  var text = ""
   for bin in bins {
     text.add("all,{bin.number},{bin.kind.name},{wafer.count(:bin(bin))}\n")
   }
 
   text.add("all,,untested,{wafer.count(:untested)}\n")
   text.add("all,,total,{wafer.dies.size}\n")
+  text
+}
 
-  for site in sites.keys().sorted() {
-    for bin in bins {
-      count = wafer.count(:site_bin(site, bin))
-      if count > 0 { text.add("{site},{bin.number},{bin.kind.name},{count}\n") }
-    }
+fn site_counts(wafer: Wafer, site: Site, bins: [Bin]) -> Text {
+  claim result.bytes == site_rows(wafer, site, bins)
 
-    text.add("{site},,total,{wafer.count(:site(site))}\n")
+  var text = ""
+  for bin in bins {
+    count = wafer.count(:site_bin(site, bin))
+    if count > 0 { text.add("{site},{bin.number},{bin.kind.name},{count}\n") }
   }
 
+  text.add("{site},,total,{wafer.count(:site(site))}\n")
   text
 }
 

@@ -50,6 +50,11 @@ spec fn is_in(kept: Result?, group: Group) -> Bool {
   }
 }
 
+// The number of dies in a group, counted from the map itself.
+pub spec fn Wafer.total(self, group: Group) -> Int {
+  maps.count(@dies, die => is_in(die.kept, group))
+}
+
 // Returns an untested wafer. `footprints` has the sites that cover each die.
 pub fn Wafer.new(footprints: Map<Position, List<Site>>) -> Wafer {
   claim result.strays.is_empty() and result.arrived.size == 0
@@ -68,22 +73,56 @@ pub fn Wafer.new(footprints: Map<Position, List<Site>>) -> Wafer {
 }
 
 pub fn Wafer.count(self, group: Group) -> Int {
-  claim result == maps.count(@dies, die => is_in(die.kept, group))
+  claim result == @total(group)
 
   @counts.get(group) else 0
 }
 
-// Returns the bins that hold at least one die, in no particular order.
+// Returns the bins that hold at least one die, once each and in the order of their numbers.
 pub fn Wafer.bins(self) -> List<Bin> {
   claim every _, die in @dies {
     if die.bin() is some(bin) { result.has(bin) }
   }
 
+  claim every bin in result { @total(:bin(bin)) > 0 }
+  claim result.all_distinct(bin => bin)
+  claim result.sorted((a, b) => a.number < b.number)
+
   prove every _, die in @dies {
     if die.bin() is some(bin) { @counts.get(:bin(bin)) is some(count) and count > 0 }
   }
 
-  @counts.filter_map((group, count) => if group is :bin(bin) and count > 0 { bin } else { none })
+  @counts
+    .filter_map((group, count) => if group is :bin(bin) and count > 0 { bin } else { none })
+    .sorted_by(bin => bin.number)
+}
+
+// Returns the sites that cover at least one die, once each and in order.
+pub fn Wafer.sites(self) -> List<Site> {
+  claim every site in result {
+    any _, die in @dies { die.sites.has(site) }
+  }
+
+  claim every _, die in @dies {
+    every site in die.sites { result.has(site) }
+  }
+
+  claim result.strictly_sorted((a, b) => a < b)
+
+  var sites = Set<Site>()
+  for _, die in @dies {
+    invariant every site in sites {
+      any _, each in @dies { each.sites.has(site) }
+    }
+
+    invariant every position, each in @dies {
+      _rest.has(position) or every site in each.sites { sites.has(site) }
+    }
+
+    sites.extend(die.sites)
+  }
+
+  sites.keys().sorted()
 }
 
 pub fn Wafer.apply(edit self, new: Result) {
