@@ -2,7 +2,10 @@
 // quoting.
 import ./conflicts { Conflict }
 import ./results { Bin, Position, Result, Site }
-import ./wafer { Wafer }
+import ./wafer {
+  Group, Wafer, arrival_order_keeps_bins, arrival_order_keeps_map, arrival_order_keeps_sites,
+  arrival_order_keeps_totals, differ_only_in_arrival,
+}
 
 spec fn map_row(position: Position, kept: Result?) -> [u8] {
   "{position.x},{position.y},".bytes
@@ -114,4 +117,44 @@ spec fn cells(each: Result) -> [u8] {
 
 fn result_cells(result: Result) -> Text {
   "{result.bin.number},{result.bin.kind.name},{result.site},{result.touchdown}"
+}
+
+// The same results give the same three files, whichever site is faster.
+pub proof fn arrival_order_keeps_map_csv(a: Wafer, b: Wafer) {
+  require differ_only_in_arrival(a, b)
+  claim map_csv(a) == map_csv(b)
+
+  arrival_order_keeps_map(a, b)
+  flat_map_same(
+    a.dies.entry_list(),
+    entry => map_row(entry.key, entry.value.kept),
+    b.dies.entry_list(),
+    entry => map_row(entry.key, entry.value.kept),
+  )
+}
+
+pub proof fn arrival_order_keeps_summary_csv(a: Wafer, b: Wafer) {
+  require differ_only_in_arrival(a, b)
+
+  // This leaves out no summary, since `summary_csv` makes those calls itself.
+  claim if a.sites() returns _ and b.sites() returns _ { summary_csv(a) == summary_csv(b) } by {
+    arrival_order_keeps_totals(a, b)
+    arrival_order_keeps_bins(a, b)
+    arrival_order_keeps_sites(a, b)
+    same_totals_same_rows(a, b, a.sites(), a.bins())
+  }
+}
+
+pub proof fn arrival_order_keeps_conflicts_csv(a: Wafer, b: Wafer) {
+  require differ_only_in_arrival(a, b)
+  claim conflicts_csv(conflicts.list(a)) == conflicts_csv(conflicts.list(b))
+
+  conflicts.arrival_order_keeps_list(a, b)
+}
+
+proof fn same_totals_same_rows(a: Wafer, b: Wafer, sites: [Site], bins: [Bin]) {
+  require a.dies.size == b.dies.size, every group: Group { a.total(group) == b.total(group) }
+  claim wafer_rows(a, bins) == wafer_rows(b, bins)
+  claim sites.flat_map(site => site_rows(a, site, bins))
+    == sites.flat_map(site => site_rows(b, site, bins))
 }

@@ -194,3 +194,61 @@ pub proof fn arrival_order_keeps_map(a: Wafer, b: Wafer) {
     arrival_order_is_ignored(die, b.dies[position])
   }
 }
+
+// So the summary has the same counts.
+pub proof fn arrival_order_keeps_totals(a: Wafer, b: Wafer) {
+  require differ_only_in_arrival(a, b)
+  claim every group: Group { a.total(group) == b.total(group) }
+
+  arrival_order_keeps_map(a, b)
+  prove every group: Group { a.total(group) == b.total(group) } by {
+    same_kept_same_count(a.dies.values(), b.dies.values(), group)
+  }
+}
+
+proof fn same_kept_same_count(a: [Die], b: [Die], group: Group) {
+  require a.size == b.size, every i in 0..a.size { a[i].kept == b[i].kept }
+  claim a.count(die => is_in(die.kept, group)) == b.count(die => is_in(die.kept, group))
+}
+
+// And it lists the same bins.
+pub proof fn arrival_order_keeps_bins(a: Wafer, b: Wafer) {
+  require differ_only_in_arrival(a, b)
+  claim a.bins() == b.bins()
+
+  arrival_order_keeps_totals(a, b)
+  bins_were_reported(a)
+  bins_were_reported(b)
+  prove every bin in a.bins() { b.bins().has(bin) }
+  prove every bin in b.bins() { a.bins().has(bin) }
+  prove every one in a.bins() {
+    every other in a.bins() {
+      if one.number == other.number { one == other }
+    }
+  }
+
+  prove a.bins().strictly_sorted((one, other) => one.number < other.number)
+  prove b.bins().strictly_sorted((one, other) => one.number < other.number)
+  same_members_sorted(a.bins(), b.bins(), (one, other) => one.number < other.number)
+}
+
+proof fn bins_were_reported(wafer: Wafer) {
+  claim every bin in wafer.bins() {
+    any each in wafer.arrived { each.bin == bin }
+  }
+
+  claim every bin: Bin {
+    if wafer.total(:bin(bin)) > 0 { wafer.bins().has(bin) }
+  }
+}
+
+// And the same sites.
+pub proof fn arrival_order_keeps_sites(a: Wafer, b: Wafer) {
+  require differ_only_in_arrival(a, b)
+  claim a.sites() == b.sites()
+
+  arrival_order_keeps_map(a, b)
+  prove every site in a.sites() { b.sites().has(site) }
+  prove every site in b.sites() { a.sites().has(site) }
+  same_members_sorted(a.sites(), b.sites(), (one, other) => one < other)
+}
