@@ -23,7 +23,7 @@
 - A row's `site` says whose result it is, so one stream may carry several sites. The same stream can't be given twice.
 - Sites, touchdowns and bins are whole numbers from 0. Coordinates may be negative.
 - An input needs its header, with exactly its columns in any order. Blank lines are skipped, and a line may be as long as the CSV library's limit of 1 MiB.
-- One damaged line ends the merge with nothing saved, since it could have been a hard fail. So does a last line with no newline, since bin 17 could have been cut to bin 1.
+- One damaged line ends the merge with nothing saved, since it could have been a hard fail. So does a read that fails, and so does a last line with no newline, since bin 17 could have been cut to bin 1.
 - A stream has no end marker. One that stops after a whole line counts as finished, and the dies that it didn't reach keep the results that they have, if any.
 - map.csv follows the input map's order, and conflicts.csv is in the order of touchdowns. Conflicts that tie in touchdown, site, line and bin are in the order of y, and then of x.
 - The summary leaves out empty bins, but has a total for every site on the map. Its sites and bins are in numerical order.

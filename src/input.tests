@@ -74,6 +74,16 @@ test "a stream that's cut anywhere never gives a result that wasn't sent" {
   expect found == results_of(whole).first_items(found.size)
 }
 
+test "a read that fails partway isn't taken for the end of the stream" {
+  Fs.files["s"] = concat([header, "1,1,0,0,1\n".repeat(10_000), "1,2,0,0,5\n"])
+  plan = BinPlan { pass: [1], contact: [8] }
+
+  // The file shrinks once its first result is in, so the next read fails.
+  expect read_stream("s", plan, _ => { Fs.files["s"] = [] }) fails BadInput {
+    message: "s: it's busy",
+  }
+}
+
 test "a changed byte is read or refused, with no panic" (position: u8, byte: u8) {
   var contents = concat([header, "1,1,0,0,17\n1,2,1,0,25\n"])
   contents[Int(position) % contents.size] = byte

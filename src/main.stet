@@ -51,6 +51,11 @@ fn check_distinct(streams: [cli.File]) fails BadInput {
 
 // Returns the number of conflicts. The folder appears with all three files or not at all.
 fn merge_and_save(options: Options) -> Int {
+  // No report is written after a read has failed, since what it missed could be a hard fail.
+  claim before file_trees.TreeWriter.add_file {
+    merge.run returned _ and io.Reader.next never failed
+  }
+
   check_distinct(options.streams)
   plan = BinPlan { pass: options.pass, contact: options.contact }
   var wafer = input.read_map(options.map.path()), conflict_count = 0
