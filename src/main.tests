@@ -1,5 +1,7 @@
 // These tests run the real main on a simulated machine.
-import server/scenarios { CommandResult, check_all_or_nothing, read_file, run_command, write_file }
+import server/scenarios {
+  CommandResult, check_all_or_nothing, check_concurrent, read_file, run_command, write_file,
+}
 
 const header = "site,touchdown,x,y,bin\n"
 const command = "--contact 8 --out out map a b"
@@ -143,6 +145,10 @@ test "an output folder that can't be made is reported before any stream is read"
     )
     expect read_file("out/notes") == "mine"
   })
+}
+
+test "two merges into one folder don't mix their reports" with scenarios {
+  with_tool(() => check_concurrent(command, "--contact 8 --out out map a"))
 }
 
 test "whatever fails, all three reports are saved or none is" with scenarios {

@@ -88,6 +88,17 @@ test "whatever fails, the rules hold, and a merge that succeeds has lost nothing
   expect_whole_merge()
 }
 
+test "a merge may take days" {
+  write_streams()
+  streams: List<Path> = ["site1", "site2", "site3"]
+  run(streams, BinPlan { pass: [1, 2], contact: [8, 9] }, new => {
+    _ = tasks.sleep(24h)
+    Watched.apply(new)
+  })
+
+  expect_whole_merge()
+}
+
 test "one damaged stream fails the merge with its own message" {
   write_streams()
   Fs.files["site2"].extend("2,6,2,0,-1\n")

@@ -15,6 +15,16 @@ timeout 30 "$PROGRAM" --contact 8 --out merged map one two
 wait
 printf 'x,y,bin,kind,site,touchdown\n0,0,5,hard_fail,1,1\n1,0,1,pass,1,20001\n' | diff - merged/map.csv
 
+# The same holds for many sites. Each waits for the one after it, so a merger that read only some
+# of the streams at a time would hang.
+pipes=$(seq -f pipe%g 200)
+mkfifo $pipes
+{ echo $header; seq 10000 | sed 's/.*/2,&,1,0,8/'; } > retests
+timeout 60 sh -c 'for n in $(seq 200 -1 1); do cat retests > pipe$n; done' &
+timeout 60 "$PROGRAM" --contact 8 --out many map $pipes
+wait
+printf 'x,y,bin,kind,site,touchdown\n0,0,,untested,,\n1,0,8,contact,2,10000\n' | diff - many/map.csv
+
 # A site that dies in the middle of a line ends the merge, even while another is silent.
 timeout 30 sh -c "printf '$header\n2,1,1,0,1' > two" &
 code=0
