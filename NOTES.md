@@ -21,11 +21,13 @@
 - A contact failure never replaces a pass, and from a site that covers the die it's never a conflict. Nor is a result that repeats the die's final bin.
 - Two different passing bins contradict each other, and so do two different hard fails.
 - A row's `site` says whose result it is, so one stream may carry several sites. The same stream can't be given twice.
-- Sites, touchdowns and bins are whole numbers from 0. Coordinates may be negative.
+- Sites, touchdowns and bins are whole numbers from 0. Coordinates may be negative. A number may be padded, or be written as in +5 or 5.0.
 - An input needs its header, with exactly its columns in any order. Blank lines are skipped, and a line may be as long as the CSV library's limit of 1 MiB.
 - One damaged line ends the merge with nothing saved, since it could have been a hard fail. So does a read that fails, and so does a last line with no newline, since bin 17 could have been cut to bin 1.
+- A stream has no time limit, and a silent one holds up no other.
 - A stream has no end marker. One that stops after a whole line counts as finished, and the dies that it didn't reach keep the results that they have, if any.
 - map.csv follows the input map's order, and conflicts.csv is in the order of touchdowns. Conflicts that tie in touchdown, site, line and bin are in the order of y, and then of x.
 - The summary leaves out empty bins, but has a total for every site on the map. Its sites and bins are in numerical order.
+- The reports and their folder get the permissions that the umask allows.
 - An output folder that exists or can't be made is refused before any stream is read.
 - Ctrl-C, SIGTERM or a hang-up while the streams are being read saves nothing, and leaves no unfinished folder.

@@ -43,6 +43,24 @@ test "a stream may have a byte-order mark, CR LF, quotes, blank lines and any or
     == [result(1, 2, 3, 5, line: 3)]
 }
 
+test "sites, touchdowns and bins start at 0" {
+  expect results_of("{header}0,0,0,0,0\n") == [result(0, 0, 0, 0)]
+  expect complaint("{header}-1,0,0,0,0\n") == "s: line 2: site: can't be negative"
+  expect complaint("{header}0,-1,0,0,0\n") == "s: line 2: touchdown: can't be negative"
+  expect map_of("x,y,site\n0,0,-1\n") fails BadInput {
+    message: "map: line 2: site: can't be negative",
+  }
+}
+
+test "a whole number may be padded, or have a plus sign or a fraction of 0" {
+  expect results_of("{header}1,1,0,0,{each(" 5", "05", "+5", "5.0")}\n") == [result(1, 1, 0, 5)]
+}
+
+test "a line may be as long as 1 MiB" {
+  row = "1,1,0,0,5\n".pad_start(1 << 20)
+  expect results_of(header + row) == [result(1, 1, 0, 5)]
+}
+
 test "a stream that was cut off is refused" {
   expect complaint("") == "s: it ended before its header"
   expect complaint("{header}1,1,0,0,1")

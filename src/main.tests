@@ -36,6 +36,16 @@ test "a merge with no conflicts saves its reports and exits with 0" with scenari
   })
 }
 
+test "without --pass, no bin but 1 is good" with scenarios {
+  with_tool(() => {
+    numbers = List.filled_by(256, number => number).filter(number => number != 8)
+    write_file("map", "x,y,site\n" + numbers.map(number => "{number},0,1\n").join(""))
+    write_file("a", header + numbers.map(number => "1,1,{number},0,{number}\n").join(""))
+    expect run_command("--contact 8 --out out map a") == CommandResult {}
+    expect rows("map").filter(row => not row.contains("hard_fail")) == ["1,0,1,pass,1,1"]
+  })
+}
+
 test "--pass replaces the default of bin 1" with scenarios {
   with_tool(() => {
     expect run_command("--pass 2 --pass 3 {command}") == CommandResult {}
@@ -111,6 +121,7 @@ test "bad input exits with 2 and saves nothing" with scenarios {
   with_tool(() => {
     expect_refusal("{command} c", 2, "c: no such file or folder")
     expect_refusal("{command} ./a", 2, "./a: this stream was given twice")
+    expect_refusal("{command} b", 2, "b: this stream was given twice")
 
     write_file("b", "{header}2,3,1,0,-1\n")
     expect_refusal(command, 2, "b: line 2: bin: can't be negative")
@@ -126,6 +137,7 @@ test "a wrong command line exits with 2" with scenarios {
       ("--out out map a b", "--contact"),
       ("--contact 8 --out out map", "STREAM"),
       ("--contact 1 {command}", "a bin can't be both --pass and --contact"),
+      ("--pass 1 --pass 9 {command} --contact 9", "a bin can't be both --pass and --contact"),
     ] {
       outcome = run_command(arguments)
       expect outcome.exit_code == 2 and outcome.stderr.contains(complaint)

@@ -1,5 +1,5 @@
 #!/bin/sh
-# Merges a wafer of a million dies from 64 sites, and checks the summary against a count of the map.
+# Merges a wafer of a million dies from 64 sites, and checks the map and the summary.
 set -eu
 
 # One die in 10 fails contact and is retested. Of the retests, one in 10 is a hard fail, which a
@@ -25,6 +25,15 @@ code=0
 [ "$code" = 1 ]
 [ "$(grep -c ',contradiction,1,pass,.*,5,hard_fail,' merged/conflicts.csv)" = 10000 ]
 [ "$(wc -l < merged/conflicts.csv)" -eq 10001 ]
+
+# Every die is in its place, with the bin that it should have.
+awk 'BEGIN {
+  print "x,y,bin,kind,site,touchdown"
+  for (die = 0; die < 1000000; die++) {
+    touchdown = int(die / 64) * 3 + (die % 10 ? 0 : 1)
+    print (die % 1000) "," int(die / 1000) "," (die % 100 ? "1,pass" : "5,hard_fail") "," (die % 64) "," touchdown
+  }
+}' | cmp - merged/map.csv
 
 grep '^all,' merged/summary.csv > totals
 printf 'all,1,pass,990000\nall,5,hard_fail,10000\nall,,untested,0\nall,,total,1000000\n' | diff - totals

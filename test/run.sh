@@ -1,6 +1,7 @@
 #!/bin/sh
 # Runs the built program, $PROGRAM, on named pipes.
 set -eu
+umask 022
 
 header=site,touchdown,x,y,bin
 printf 'x,y,site\n0,0,1\n1,0,1\n1,0,2\n' > map
@@ -14,6 +15,9 @@ timeout 30 sh -c "
 timeout 30 "$PROGRAM" --contact 8 --out merged map one two
 wait
 printf 'x,y,bin,kind,site,touchdown\n0,0,5,hard_fail,1,1\n1,0,1,pass,1,20001\n' | diff - merged/map.csv
+
+# Others can read the reports, as the umask allows.
+[ "$(stat -c %a merged merged/map.csv | tr '\n' ' ')" = '755 644 ' ]
 
 # The same holds for many sites. Each waits for the one after it, so a merger that read only some
 # of the streams at a time would hang.
