@@ -83,7 +83,6 @@ pub proof fn arrival_order_keeps_list(a: Wafer, b: Wafer) {
 
   arrival_order_keeps_map(a, b)
   prove every conflict: Conflict { times_due(a, conflict) == times_due(b, conflict) }
-  prove is_permutation(list(a), list(b))
   permutation_sorted(list(a), list(b), is_listed_before)
 }
 
