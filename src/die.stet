@@ -20,7 +20,11 @@ pub type Die {
     every each in @results { not each.outranks(kept) }
   }
 
-pub fn Die.untested(take sites: List<Site>) -> Die { Die { sites } }
+pub fn Die.untested(take sites: List<Site>) -> Die {
+  claim result.sites == old sites and result.results.is_empty()
+
+  Die { sites }
+}
 
 // Returns the final bin, or none if the die is untested.
 pub fn Die.bin(self) -> Bin? {

@@ -173,6 +173,12 @@ fn adjust(edit counts: Map<Group, Int>, kept: Result?, change: Int) {
   }
 }
 
+// Whatever else arrives, the map never passes a die that one of its own sites has failed hard.
+pub proof fn bad_die_is_never_shipped(wafer: Wafer, failed: Result) {
+  require wafer.arrived.has(failed), is_covered(wafer.dies, failed), failed.bin.kind is :hard_fail
+  claim wafer.dies[failed.position].kept is some(kept) and kept.bin.kind is :hard_fail
+}
+
 // Whether two merges had the same wafer map and the same results, perhaps in another order. A bin
 // number has one kind throughout, as it does under one `BinPlan`.
 pub spec fn differ_only_in_arrival(a: Wafer, b: Wafer) -> Bool {
