@@ -54,17 +54,33 @@ conflicts.csv has each result that was set aside, and the one that its die kept.
 | 3 | The reports couldn't be saved. |
 
 ## What's proved
-These hold for the map in memory, after every result that's applied to it:
-- Each die is untested if it has no results, and otherwise has one bin, which was reported for that die by a site that covers it.
+The proofs start from the wafer map and the results once they've been read, and end at the text of the three reports. They cover the calls that return, so they don't rule out a panic or running out of memory.
+
+**Bins.** A bin is a contact failure exactly if `--contact` names it, a pass if only `--pass` does, and otherwise a hard fail.
+
+**The map,** after every result that's applied to it:
+- Each die is untested if no site that covers it has reported on it. Otherwise it has one bin, which such a site reported for that die.
+- No result is lost or repeated, and no die is added, dropped or moved.
 - Each count per bin and per site, and the count of untested dies, equals the map's total.
-- A later retest replaces a contact failure. A die that has a hard fail ends as a hard fail, and no later touchdown changes its bin.
-- A die's bin, and the site that it's counted for, don't depend on the order of arrival.
-- A result from outside its site's footprint changes no die and no count, and is in the conflict list.
-- A pass or a hard fail that disagrees with its die's final bin is in the conflict list, beside the result that was kept.
+- A later retest replaces a contact failure. A die that has a hard fail ends as a hard fail, and no later touchdown changes its bin. A die that has a pass and no hard fail ends as a pass.
+- Of several hard fails or passes a die keeps the earliest, and of contact failures the latest. Within a touchdown, that goes by site, then line, then bin.
+- A result from outside its site's footprint changes no die and no count.
+
+**The reports:**
+- map.csv has one row for each die, in the map's order, with its x and y and the result that it kept.
+- Each number in summary.csv is the map's own total. It lists each bin that has a die and each site on the map, once and in order, and no others.
+- conflicts.csv lists each result from outside its site's footprint, and each pass or hard fail that disagrees with its die's final bin. It lists nothing else. Each is there as often as it arrived, in order, with the right reason and the result that its die kept.
+- The same results give the same text in all three, in whatever order they arrive.
+- No report is written after a read has failed.
 
 ## What's only tested
-- Reading the CSV, writing the three reports, and that nothing else is listed as a conflict. The whole command is compared with a simple model on generated streams.
-- That a die with several passes keeps the earliest, and how ties within a touchdown are broken.
-- That each result reaches the map exactly once. Simulations interleave the sites and fail the disk, and check the bins and the counts after every result.
-- That the three reports appear together or not at all, through a kill, a power loss or a failing disk.
-- Real pipes, signals, and a wafer of a million dies from 64 sites, which takes about 2 seconds and 250 MB.
+- Reading the options and the CSV: that each row becomes the right die or result, with the kind that its bin should have, and that damaged input is refused. The whole command is compared with a simple model on generated maps and streams.
+- That each result reaches the map exactly once. Simulations interleave the sites and inject faults, and check the bins and the counts after every result.
+- That each report's text is saved under its own name, and the exit codes.
+- That the three reports appear together or not at all, through a kill, a power loss, a failing disk or a second merge into the same folder.
+- That a silent site holds up no other, on 200 real pipes, and that Ctrl-C, SIGTERM and a hang-up save nothing.
+- A wafer of a million dies from 64 sites. Measured by hand, it takes about 2 seconds and 250 MB.
+
+## What's checked as it runs
+- A site, a touchdown or a bin isn't negative, no bin is both `--pass` and `--contact`, and no stream is given twice.
+- The tool reads only the files that its command line names, and writes only the `--out` folder and its unfinished copy beside it.
