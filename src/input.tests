@@ -102,6 +102,16 @@ test "a read that fails partway isn't taken for the end of the stream" {
   }
 }
 
+test "a stream that's overwritten while it's read is refused" {
+  Fs.files["s"] = concat([header, "1,1,0,0,1\n".repeat(1000), "1,2,0,0,5\n"])
+  plan = BinPlan { pass: [1], contact: [8] }
+
+  // The die fails in both versions, but not in the start of one with the end of the other.
+  expect read_stream("s", plan, arrived => if arrived.line == 2 {
+    Fs.write_file("s", concat([header, "1,2,0,0,5\n", "1,1,0,0,1\n".repeat(1000)]))
+  }) fails BadInput { message: "s: it changed while it was being read" }
+}
+
 test "a changed byte is read or refused, with no panic" (position: u8, byte: u8) {
   var contents = concat([header, "1,1,0,0,17\n1,2,1,0,25\n"])
   contents[Int(position) % contents.size] = byte
