@@ -1,3 +1,4 @@
+import io
 import system { FakeDisk }
 import ./samples { at, result, wafer_after }
 
@@ -110,6 +111,54 @@ test "a stream that's overwritten while it's read is refused" {
   expect read_stream("s", plan, arrived => if arrived.line == 2 {
     Fs.write_file("s", concat([header, "1,2,0,0,5\n", "1,1,0,0,1\n".repeat(1000)]))
   }) fails BadInput { message: "s: it changed while it was being read" }
+}
+
+// A file with this many rows takes several reads.
+const row_count = 600
+
+type RowIndex = Int where 0 <= it < row_count
+
+// What another program may do to a file that's being read.
+type Change =
+  | overwrite_shorter(RowIndex)
+  | overwrite_same_size
+  | overwrite_longer(RowIndex)
+  | append
+  | rename_over
+  | remove
+
+fn stream_of(count: Int, bin: BinNumber) -> List<u8> {
+  concat([header, "1,1,0,0,{bin}\n".repeat(count)])
+}
+
+fn make_change(change: Change) {
+  match change {
+    :overwrite_shorter(count) => Fs.write_file("s", stream_of(count, 6))
+    :overwrite_same_size => Fs.write_file("s", stream_of(row_count, 6))
+    :overwrite_longer(extra) => Fs.write_file("s", stream_of(row_count + 1 + extra, 6))
+    :append => io.append_lines("s", "1,2,0,0,6\n")
+    :rename_over => io.save("s", stream_of(row_count, 6))
+    :remove => io.remove("s")
+  }
+}
+
+// Every input is read by `each_row`, so this covers the wafer map too.
+test "an input's rows are all that its file holds, or it's refused" (change: Change, at: RowIndex) {
+  Fs.files["s"] = stream_of(row_count, 1)
+
+  // If only its name is given away, the file that was opened is still whole.
+  is_intact = change is :rename_over | :remove
+  var bins = List<BinNumber>()
+  each_row<StreamRow, io.Error>("s", (row, _) => {
+    if bins.size == at { make_change(change) }
+    bins.push(row.bin)
+  }) catch BadInput(_) {
+    expect not is_intact
+    return
+  }
+
+  held = if is_intact { stream_of(row_count, 1) } else { Fs.files["s"] }
+  expect bins == results_of(held).map(each => each.bin.number)
 }
 
 test "a changed byte is read or refused, with no panic" (position: u8, byte: u8) {
