@@ -24,6 +24,7 @@
 - Sites, touchdowns and bins are whole numbers from 0. Coordinates may be negative. A number may be padded, or be written as in +5 or 5.0.
 - An input needs its header, with exactly its columns in any order. Blank lines are skipped, and a line may be as long as the CSV library's limit of 1 MiB.
 - One damaged line ends the merge with nothing saved, since it could have been a hard fail. So does a read that fails, and so does a last line with no newline, since bin 17 could have been cut to bin 1.
+- The map or a stream has changed if its size or modification time differs at the end of its read, even if it has only grown. Renaming or removing it isn't a change, and neither is anything that happens after the read.
 - A stream has no time limit, and a silent one holds up no other.
 - A stream has no end marker. One that stops after a whole line counts as finished, and the dies that it didn't reach keep the results that they have, if any.
 - map.csv follows the input map's order, and conflicts.csv is in the order of touchdowns. Conflicts that tie in touchdown, site, line and bin are in the order of y, and then of x.

@@ -9,7 +9,7 @@ Merges the results that several probe sites stream for one wafer. It reads all t
 
 ## Input
 - **The wafer map** is CSV with the columns `x,y,site`. A die has a row for each site that covers it, or one row with an empty site if none does.
-- **A stream** is CSV with the columns `site,touchdown,x,y,bin`. A higher touchdown number is later. Use a pipe for a site that's still testing, since a plain file is read only as far as it went when it was opened.
+- **A stream** is CSV with the columns `site,touchdown,x,y,bin`. A higher touchdown number is later. Use a pipe for a site that's still testing. A plain file is read once, without waiting for more: it's refused if it changes during that read, and anything that's added afterward is missed.
 
 ## A die's final bin
 1. If the die has a hard fail, it keeps the earliest one.
@@ -50,7 +50,7 @@ conflicts.csv has each result that was set aside, and the one that its die kept.
 |-|-|
 | 0 | It saved the reports, and there are no conflicts. |
 | 1 | It saved the reports, and there are conflicts. |
-| 2 | An option is wrong, or an input is damaged or can't be read. Nothing was saved. |
+| 2 | An option is wrong, or an input is damaged, changed as it was read or can't be read. Nothing was saved. |
 | 3 | The reports couldn't be saved. |
 
 ## What's proved
@@ -74,7 +74,7 @@ The proofs start from the wafer map and the results once they've been read, and 
 - No report is written after a read has failed.
 
 ## What's only tested
-- Reading the options and the CSV: that each row becomes the right die or result, with the kind that its bin should have, and that damaged input is refused. The whole command is compared with a simple model on generated maps and streams.
+- Reading the options and the CSV: that each row becomes the right die or result, with the kind that its bin should have, and that input is refused if it's damaged, or changes as it's read. The whole command is compared with a simple model on generated maps and streams.
 - That each result reaches the map exactly once. Simulations interleave the sites and inject faults, and check the bins and the counts after every result.
 - That each report's text is saved under its own name, and the exit codes.
 - That the three reports appear together or not at all, through a kill, a power loss, a failing disk or a second merge into the same folder.

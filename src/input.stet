@@ -59,7 +59,9 @@ pub fn read_stream<E>(path: Path, plan: BinPlan, handle: fn(Result) fails E) fai
 
 // Calls `handle` with each row of a file or a pipe, and the number of its line.
 fn each_row<T: csv.Csv + Owned, E>(path: Path, handle: fn(T, Int) fails E) fails E | BadInput {
-  var reader = io.reader(path) catch e { fail BadInput { message: e.unquoted() } }
+  file = io.open(path) catch e { fail BadInput { message: e.unquoted() } }
+  when_opened = stat_of(file)
+  var reader = file.reader()
   var rows = csv.named_line_reader(',')
   var lines = streams.LineReader.new_fail_fast(rows.max_row_bytes)
   while next_line(edit reader, edit lines) {
@@ -70,9 +72,19 @@ fn each_row<T: csv.Csv + Owned, E>(path: Path, handle: fn(T, Int) fails E) fails
     if row is some(found) { handle(found, lines.number) }
   }
 
+  // A Reader doesn't notice that its file was written over, and would join the two versions. That
+  // can look the same as a file that has only grown, so any change is refused.
+  if when_opened.kind is :file and stat_of(file) != when_opened {
+    fail BadInput { message: "{reader.name}: it changed while it was being read" }
+  }
+
   if rows.names.is_empty() {
     fail BadInput { message: "{reader.name}: it ended before its header" }
   }
+}
+
+fn stat_of(file: io.File) -> io.Stat fails BadInput {
+  file.stat() catch e { fail BadInput { message: e.unquoted() } }
 }
 
 fn next_line(edit reader: io.Reader, edit lines: streams.LineReader) -> Bool fails BadInput {
