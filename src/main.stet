@@ -36,6 +36,10 @@ Options is cli.Cli {
 
 // Two readers of one pipe would each get a part of its lines.
 fn check_distinct(streams: [cli.File]) fails BadInput {
+  // A probe card may have thousands of sites, so the disk is asked about each stream only once.
+  claim io.stat.calls.size <= streams.size
+  claim never uses files except [io.stat]
+
   for index, stream in streams {
     for earlier in streams[..index] {
       is_same = io.is_same_file(earlier.path(), stream.path()) catch e {
