@@ -80,6 +80,7 @@ The proofs start from the wafer map and the results once they've been read, and 
 - That the three reports appear together or not at all, through a kill, a power loss, a failing disk or a second merge into the same folder.
 - That a silent site holds up no other, on 200 real pipes, and that Ctrl-C, SIGTERM and a hang-up save nothing.
 - A wafer of a million dies from 64 sites. Measured by hand, it takes about 2 seconds and 250 MB.
+- A stream from each of 4,096 sites. They're all open at once, so `ulimit -Hn` has to allow that.
 
 ## What's checked as it runs
 - A site, a touchdown or a bin isn't negative, no bin is both `--pass` and `--contact`, and no stream is given twice.

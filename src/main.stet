@@ -40,16 +40,16 @@ fn check_distinct(streams: [cli.File]) fails BadInput {
   claim io.stat.calls.size <= streams.size
   claim never uses files except [io.stat]
 
-  for index, stream in streams {
-    for earlier in streams[..index] {
-      is_same = io.is_same_file(earlier.path(), stream.path()) catch e {
-        fail BadInput { message: e.unquoted() }
-      }
-
-      if is_same {
-        fail BadInput { message: "{stream.text()}: this stream was given twice" }
-      }
+  var seen = Set<(Int, Int)>()
+  for stream in streams {
+    found = io.stat(stream.path()) catch e { fail BadInput { message: e.unquoted() } }
+    stat = found else continue  // A missing stream is reported when it's opened.
+    identity = (stat.device, stat.inode)
+    if seen.has(identity) {
+      fail BadInput { message: "{stream.text()}: this stream was given twice" }
     }
+
+    seen.add(identity)
   }
 }
 

@@ -29,6 +29,16 @@ timeout 60 "$PROGRAM" --contact 8 --out many map $pipes
 wait
 printf 'x,y,bin,kind,site,touchdown\n0,0,,untested,,\n1,0,8,contact,2,10000\n' | diff - many/map.csv
 
+# A pipe or a file can't be given twice, under any name.
+ln -s one link
+ln retests hard
+for streams in 'one two link' 'retests two hard'; do
+  code=0
+  timeout 30 "$PROGRAM" --contact 8 --out twice map $streams 2> err || code=$?
+  [ "$code" = 2 ]
+  grep -qx "touchdown-merge: ${streams##* }: this stream was given twice" err
+done
+
 # A site that dies in the middle of a line ends the merge, even while another is silent.
 timeout 30 sh -c "printf '$header\n2,1,1,0,1' > two" &
 code=0
