@@ -71,7 +71,7 @@ The proofs start from the wafer map and the results once they've been read, and 
 - Each number in summary.csv is the map's own total. It lists each bin that has a die and each site on the map, once and in order, and no others.
 - conflicts.csv lists each result from outside its site's footprint, and each pass or hard fail that disagrees with its die's final bin. It lists nothing else. Each is there as often as it arrived, in order, with the right reason and the result that its die kept.
 - The same results give the same text in all three, in whatever order they arrive.
-- No report is written after a read has failed.
+- No report is written after a read fails on an input that's already open. Refusing one that's missing, damaged or changed is only tested.
 
 ## What's only tested
 - Reading the options and the CSV: that each row becomes the right die or result, with the kind that its bin should have, and that input is refused if it's damaged, or changes as it's read. The whole command is compared with a simple model on generated maps and streams.
