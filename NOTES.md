@@ -1,7 +1,10 @@
 # Notes
 
 ## Open questions about the spec
-- **Does a lot's stream hold more than one wafer?** The spec speaks of a lot's streams, but of one wafer map. A run merges one wafer, so a lot takes a run for each. A stream with a column that the merger doesn't know, such as `wafer`, is refused, so that two wafers' dies aren't mixed.
+- **How does the merger know that a site has finished?** It doesn't, since a stream has no end marker. If a pipe's writer dies or closes it after a whole line, or a plain file grows after it was read, the later results are missed with no warning. A die whose hard fail was among them can be shipped as good. A required last row would rule that out, but the testers would have to write it.
+- **Should a silent site or an untested die change the exit code?** They don't. If a site's stream is left out, or a copy of another's is given in its place, only the summary shows it. A die that the site shares then takes the other site's bin.
+- **Should one bad input discard the other streams?** It does, since what was lost could be a hard fail. But a pipe can't be read again, so those results are gone unless the sites keep a copy. The merger could instead save what it has, marked as incomplete.
+- **Does a lot's stream hold more than one wafer?** The spec speaks of a lot's streams, but of one wafer map. A run merges one wafer, so a lot takes a run for each. A stream with a column that the merger doesn't know, such as `wafer`, is refused, so that two wafers' dies aren't mixed. Without that column they can't be told apart, and one wafer's pass would replace another's contact failure.
 - **What makes a retest "later"?** A higher touchdown number, which all the sites are taken to share. It isn't the order of arrival, since a slow stream would then change the map.
 - **What does "set aside" do to a die whose results contradict each other?** The die still needs one bin. A hard fail wins over a pass, even over an earlier one, and the result that lost is listed beside the one that was kept.
 - **Which bins are contact failures?** The spec doesn't say, so the engineer names them, and the passing bins too. Any other bin is a hard fail.
@@ -11,7 +14,7 @@
 1. At every step of the merge, each die on the map has exactly one final bin, or is untested.
 2. At every step, the summary's counts equal the map's totals.
 3. A die's final bin is one that was really reported for that die.
-4. A later retest replaces a contact failure, but never a hard fail. A die that failed hard is never shipped as good.
+4. A later retest replaces a contact failure, but never a hard fail. A die that one of its own sites failed hard is never shipped as good.
 5. A result from a site whose footprint doesn't cover the die never changes the map, and is always listed as a conflict.
 6. No contradiction is hidden: a pass or a hard fail that disagrees with the die's final bin is listed, with both sites and both touchdowns.
 7. The same streams give the same files, whichever site is faster.
@@ -24,9 +27,9 @@
 - Sites, touchdowns and bins are whole numbers from 0. Coordinates may be negative. A number may be padded, or be written as in +5 or 5.0.
 - An input needs its header, with exactly its columns in any order. Blank lines are skipped, and a line may be as long as the CSV library's limit of 1 MiB.
 - One damaged line ends the merge with nothing saved, since it could have been a hard fail. So does a read that fails, and so does a last line with no newline, since bin 17 could have been cut to bin 1.
-- The map or a stream has changed if its size or modification time differs at the end of its read, even if it has only grown. Renaming or removing it isn't a change, and neither is anything that happens after the read.
+- The map or a stream has changed if its size or modification time differs at the end of its read, even if it has only grown. Renaming or removing it isn't a change. An edit that keeps both the size and the time goes unnoticed.
 - A stream has no time limit, and a silent one holds up no other.
-- A stream has no end marker. One that stops after a whole line counts as finished, and the dies that it didn't reach keep the results that they have, if any.
+- A stream that stops after a whole line counts as finished, and the dies that it didn't reach keep the results that they have, if any.
 - map.csv follows the input map's order, and conflicts.csv is in the order of touchdowns. Conflicts that tie in touchdown, site, line and bin are in the order of y, and then of x.
 - The summary leaves out empty bins, but has a total for every site on the map. Its sites and bins are in numerical order.
 - The reports and their folder get the permissions that the umask allows.
