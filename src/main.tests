@@ -66,6 +66,26 @@ test "a merge with conflicts saves its reports and exits with 1" with scenarios 
   })
 }
 
+// Site 1 covers dies 0,0 and 1,0, and passes both. Site 2 also covers 1,0.
+fn with_shared_die(scene: fn()) {
+  with_tool(() => {
+    write_file("map", "x,y,site\n0,0,1\n1,0,1\n1,0,2\n")
+    write_file("a", "{header}1,1,0,0,1\n1,2,1,0,1\n")
+    scene()
+  })
+}
+
+const incomplete = "touchdown-merge: the merge is incomplete, and missing.csv lists what it lacks\n"
+
+test "a site whose stream is left out still owes its result" with scenarios {
+  with_shared_die(() => {
+    expect run_command("--contact 8 --out out map a")
+      == CommandResult { exit_code: 4, stderr: incomplete }
+    expect read_file("out/missing.csv") == "reason,stream,site,x,y\nno_result,,2,1,0\n"
+    expect rows("map") == ["0,0,1,pass,1,1", "1,0,1,pass,1,2"]
+  })
+}
+
 test "the reports keep x and y, keep the dies in order and sort the sites" with scenarios {
   with_tool(() => {
     write_file("map", "x,y,site\n3,-2,10\n-2,3,9\n3,4,\n-2,3,10\n-2,-5,2\n")
