@@ -84,6 +84,16 @@ fn complain(exit_code: u8, message: Str) -> u8 {
 }
 
 fn run(options: Options) -> u8 {
+  // Exit code 0 or 1 means that a map was made, in which every site reported on each of its dies.
+  claim if result <= 1 { report.map_csv returned _ }
+  claim if result <= 1 {
+    every report.map_csv(wafer) returned _ {
+      every position, die in wafer.dies {
+        every site in die.sites { not wafer.is_owed(site, position) }
+      }
+    }
+  }
+
   conflict_count = merge_and_save(options) catch e {
     if tasks.is_canceled() { return complain(3, "interrupted") }
     return match e {

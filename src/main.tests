@@ -292,6 +292,20 @@ fn model_summary(map: [Cover], die_count: Int, finals: [Sent]) -> List<Text> {
   lines
 }
 
+fn model_owed(map: [Cover], dies: [FewDies], all_sent: [Sent]) -> List<Text> {
+  var lines = List<Text>()
+  for die in dies {
+    for site in [FewSites.two, :three, :ten] {
+      has_reported = all_sent.any(sent => sent.die == die and sent.site == site)
+      if map.has(Cover { die, site }) and not has_reported {
+        lines.push("no_result,,{site.number},{die.cells()}")
+      }
+    }
+  }
+
+  lines
+}
+
 fn write_inputs(map: [Cover], all_sent: [Sent]) {
   map_lines = map.map(row => {
     "{row.die.cells()},{row.site.map(site => "{site.number}") else ""}\n"
@@ -314,6 +328,7 @@ fn expect_model_reports(map: [Cover], all_sent: [Sent]) {
   measured = model_measured(all_sent)
   finals = dies.filter_map(die => model_final(map, measured, die))
   expected_conflicts = measured.filter_map(sent => model_conflict(map, measured, sent))
+  expected_missing = model_owed(map, dies, all_sent)
   expected_map = dies.map(die => {
     "{die.cells()},{model_final(map, measured, die).map(kept => kept.cells()) else ",untested,,"}"
   })
@@ -322,14 +337,18 @@ fn expect_model_reports(map: [Cover], all_sent: [Sent]) {
     write_inputs(map, all_sent)
     streams = each("s1 s2 s3", "s3 s2 s1")
     outcome = run_command("--pass 1 --pass 2 --contact 8 --contact 9 --out out map {streams}")
-    expect outcome.exit_code == if expected_conflicts.is_empty() { 0 } else { 1 }
+    code_if_complete = if expected_conflicts.is_empty() { 0 } else { 1 }
+    expect outcome.exit_code == if expected_missing.is_empty() { code_if_complete } else { 4 }
+    expect outcome.stderr.contains("conflicts.csv") == not expected_conflicts.is_empty()
+    expect outcome.stderr.contains("missing.csv") == not expected_missing.is_empty()
     expect rows("map") == expected_map
     expect rows("summary") == model_summary(map, dies.size, finals)
     expect rows("conflicts") == expected_conflicts
+    expect rows("missing") == expected_missing
   })
 }
 
-test "all three reports match a simple model" (all_sent: List<Sent>) with scenarios {
+test "all four reports match a simple model" (all_sent: List<Sent>) with scenarios {
   // Neither the dies nor the sites are in order. Site 3 covers nothing, and one die is left out.
   map = [
     Cover { die: :north, site: :ten },
@@ -342,4 +361,14 @@ test "all three reports match a simple model" (all_sent: List<Sent>) with scenar
 
 test "they match it for any wafer map" (map: List<Cover>, all_sent: List<Sent>) with scenarios {
   expect_model_reports(map, all_sent)
+}
+
+// Drawn results seldom leave nothing owed, so here each site also fails to contact each of its
+// dies.
+test "they match it when nothing is owed" (map: List<Cover>, all_sent: List<Sent>) with scenarios {
+  contacts = map.filter_map(row => {
+    Sent { stream: 1, site: try row.site, touchdown: 0, die: row.die, bin: :open }
+  })
+
+  expect_model_reports(map, all_sent + contacts)
 }

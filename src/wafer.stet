@@ -41,6 +41,13 @@ pub spec fn is_covered(dies: Map<Position, Die>, each: Result) -> Bool {
   dies.get(each.position) is some(die) and die.sites.has(each.site)
 }
 
+// Whether the map says that a site covers a die, and no result for that die has come from that
+// site.
+pub spec fn Wafer.is_owed(self, site: Site, position: Position) -> Bool {
+  (@dies.get(position) is some(die) and die.sites.has(site))
+    and not any each in @arrived { each.site == site and each.position == position }
+}
+
 spec fn is_in(kept: Result?, group: Group) -> Bool {
   match group {
     :untested => kept is none
