@@ -2,7 +2,6 @@
 
 ## Open questions about the spec
 - **How does the merger know that a site has finished?** It doesn't, since a stream has no end marker. If a pipe's writer dies or closes it after a whole line, or a plain file grows after it was read, the later results are missed with no warning. A die whose hard fail was among them can be shipped as good. A required last row would rule that out, but the testers would have to write it.
-- **Should a silent site or an untested die change the exit code?** They don't. If a site's stream is left out, or a copy of another's is given in its place, only the summary shows it. A die that the site shares then takes the other site's bin.
 - **Should one bad input discard the other streams?** It does, since what was lost could be a hard fail. But a pipe can't be read again, so those results are gone unless the sites keep a copy. The merger could instead save what it has, marked as incomplete.
 - **Does a lot's stream hold more than one wafer?** The spec speaks of a lot's streams, but of one wafer map. A run merges one wafer, so a lot takes a run for each. A stream with a column that the merger doesn't know, such as `wafer`, is refused, so that two wafers' dies aren't mixed. Without that column they can't be told apart, and one wafer's pass would replace another's contact failure.
 - **What makes a retest "later"?** A higher touchdown number, which all the sites are taken to share. It isn't the order of arrival, since a slow stream would then change the map.
@@ -18,6 +17,8 @@
 5. A result from a site whose footprint doesn't cover the die never changes the map, and is always listed as a conflict.
 6. No contradiction is hidden: a pass or a hard fail that disagrees with the die's final bin is listed, with both sites and both touchdowns.
 7. The same streams give the same files, whichever site is faster.
+8. Exit code 0 or 1 means that every site reported on every die that it covers.
+9. missing.csv lists each owed result once, and nothing else.
 
 ## Other rules
 - Results with the same touchdown number are taken in the order of their sites, and then of their lines. If one site's results come in two streams, the lines can tie too, and the lower bin is then taken first.

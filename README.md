@@ -1,6 +1,6 @@
 # touchdown-merge
 
-Merges the results that several probe sites stream for one wafer. It reads all the streams at once, from files or pipes, and when they've all ended it writes the final map, a summary and a list of conflicts.
+Merges the results that several probe sites stream for one wafer. It reads all the streams at once, from files or pipes, and when they've all ended it writes the final map, a summary, a list of conflicts and a list of what's missing.
 
     stet release -o out/touchdown-merge
     out/touchdown-merge --contact 8 --out merged example/map.csv example/site1.csv example/site2.csv
@@ -17,7 +17,7 @@ Merges the results that several probe sites stream for one wafer. It reads all t
 3. Otherwise it keeps its latest contact failure. With no results, it's untested.
 
 ## Output
-`--out` names a new folder, inside one that exists. In the example, die 0,0 passes its retest, the two sites disagree about die 1,0, and site 2 reports on a die that it doesn't cover.
+`--out` names a new folder, inside one that exists. In the example, die 0,0 passes its retest, the two sites disagree about die 1,0, and site 2 reports on a die that it doesn't cover, but not on die 3,0, which it does. So the exit code is 4.
 
 map.csv has each die's final bin, and the result that it came from:
 
@@ -46,15 +46,21 @@ conflicts.csv has each result that was set aside, and the one that its die kept.
     1,0,contradiction,1,pass,1,3,5,hard_fail,2,1
     0,0,outside_footprint,6,hard_fail,2,4,1,pass,1,2
 
+missing.csv has each result that's still owed, in map.csv's order and then by site. A site owes a result for each die that it covers. Any bin will do, even a contact failure, but another site's result won't. If the file has any row, the merge is incomplete, and the other reports are made from the results that did arrive:
+
+    reason,stream,site,x,y
+    no_result,,2,3,0
+
 | Exit code | Meaning |
 |-|-|
-| 0 | It saved the reports, and there are no conflicts. |
-| 1 | It saved the reports, and there are conflicts. |
+| 0 | It saved the reports, nothing is missing, and there are no conflicts. |
+| 1 | It saved the reports, nothing is missing, and there are conflicts. |
 | 2 | An option is wrong, or an input is damaged, changed as it was read or can't be read. Nothing was saved. |
 | 3 | The reports couldn't be saved. |
+| 4 | It saved the reports, but the merge is incomplete: see missing.csv. There may be conflicts too. |
 
 ## What's proved
-The proofs start from the wafer map and the results once they've been read, and end at the text of the three reports. They cover the calls that return, so they don't rule out a panic or running out of memory.
+The proofs start from the wafer map and the results once they've been read, and end at the text of the four reports. They cover the calls that return, so they don't rule out a panic or running out of memory.
 
 **Bins.** A bin is a contact failure exactly if `--contact` names it, a pass if only `--pass` does, and otherwise a hard fail.
 
@@ -70,14 +76,16 @@ The proofs start from the wafer map and the results once they've been read, and 
 - map.csv has one row for each die, in the map's order, with its x and y and the result that it kept.
 - Each number in summary.csv is the map's own total. It lists each bin that has a die and each site on the map, once and in order, and no others.
 - conflicts.csv lists each result from outside its site's footprint, and each pass or hard fail that disagrees with its die's final bin. It lists nothing else. Each is there as often as it arrived, in order, with the right reason and the result that its die kept.
-- The same results give the same text in all three, in whatever order they arrive.
+- missing.csv lists each result that's owed once, in the map's order and then by site, and no other result.
+- The same results give the same rows in all four, in whatever order they arrive.
+- The merge ends with exit code 0 or 1 only if every site reported on every die that it covers.
 - No report is written after a read fails on an input that's already open. Refusing one that's missing, damaged or changed is only tested.
 
 ## What's only tested
 - Reading the options and the CSV: that each row becomes the right die or result, with the kind that its bin should have, and that input is refused if it's damaged, or changes as it's read. The whole command is compared with a simple model on generated maps and streams.
 - That each result reaches the map exactly once. Simulations interleave the sites and inject faults, and check the bins and the counts after every result.
-- That each report's text is saved under its own name, and the exit codes.
-- That the three reports appear together or not at all, through a kill, a power loss, a failing disk or a second merge into the same folder.
+- That each report's text is saved under its own name, and the rest of what the exit codes mean.
+- That the four reports appear together or not at all, through a kill, a power loss, a failing disk or a second merge into the same folder.
 - That a silent site holds up no other, on 200 real pipes, and that Ctrl-C, SIGTERM and a hang-up save nothing.
 - A wafer of a million dies from 64 sites. Measured by hand, it takes about 2 seconds and 250 MB.
 - A stream from each of 4,096 sites. They're all open at once, so `ulimit -Hn` has to allow that.

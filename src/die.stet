@@ -36,6 +36,27 @@ pub fn Die.bin(self) -> Bin? {
   @kept?.bin
 }
 
+// Returns the sites that cover the die and haven't reported on it, once each and in order.
+pub fn Die.silent_sites(self) -> List<Site> {
+  claim every site: Site {
+    result.has(site) == (@sites.has(site) and not any each in @results { each.site == site })
+  }
+
+  claim result.strictly_sorted((a, b) => a < b)
+
+  var silent = Set.of(@sites)
+  for at, reported in @results {
+    invariant every site: Site {
+      silent.has(site)
+        == (@sites.has(site) and not any each in @results[..at] { each.site == site })
+    }
+
+    _ = silent.swap_remove(reported.site)
+  }
+
+  silent.keys().sorted()
+}
+
 pub fn Die.record(edit self, new: Result) {
   proved require @sites.has(new.site)
   claim @results == old @results + [new] and @sites == old @sites

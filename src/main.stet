@@ -9,16 +9,19 @@ import tasks
 import ./conflicts
 import ./input { BadInput, BinPlan }
 import ./merge
+import ./missing
 import ./report
 import ./results { BinNumber }
 
 // Merges the results that several probe sites stream for one wafer into one final bin for each die.
 // A bin that is neither --pass nor --contact is a hard fail.
+// Each site owes a result for each die that it covers. missing.csv lists what didn't arrive.
 // Exits with 0 if there are no conflicts, 1 if there are, 2 for bad input, and 3 if it can't save.
+// If missing.csv has a row, the merge is incomplete, and it exits with 4 in place of 0 or 1.
 data Options {
   map: cli.File,                // CSV with the columns x,y,site
   streams: Streams,             // CSV files or pipes with the columns site,touchdown,x,y,bin
-  out: cli.File,                // a new folder for map.csv, summary.csv and conflicts.csv
+  out: cli.File,                // a new folder for map.csv, summary.csv, conflicts.csv, missing.csv
   contact: Bins,                // a bin that means a contact failure
   pass: List<BinNumber> = [1],  // a bin that means a good die, by default 1
 } where not pass.any(bin => contact.has(bin)), "a bin can't be both --pass and --contact"
@@ -53,8 +56,11 @@ fn check_distinct(streams: [cli.File]) fails BadInput {
   }
 }
 
-// Returns the number of conflicts. The folder appears with all three files or not at all.
-fn merge_and_save(options: Options) -> Int {
+// What the user has to be told about the reports that were saved.
+data Outcome { conflict_count: Int = 0, is_complete: Bool = false }
+
+// The folder appears with all four files or not at all.
+fn merge_and_save(options: Options) -> Outcome {
   // No report is written after a read has failed, since what it missed could be a hard fail.
   claim before file_trees.TreeWriter.add_file {
     merge.run returned _ and io.Reader.next never failed
@@ -62,7 +68,7 @@ fn merge_and_save(options: Options) -> Int {
 
   check_distinct(options.streams)
   plan = BinPlan { pass: options.pass, contact: options.contact }
-  var wafer = input.read_map(options.map.path()), conflict_count = 0
+  var wafer = input.read_map(options.map.path()), outcome = Outcome {}
 
   // A pipe can't be read again, so the folder is claimed before the streams are touched.
   tree_options = system.TreeOptions { max_total_bytes: system.no_limit, mode: 0o666 }
@@ -70,13 +76,15 @@ fn merge_and_save(options: Options) -> Int {
     merge.run(options.streams.map(stream => stream.path()), plan, new => wafer.apply(new))
 
     found = conflicts.list(wafer)
-    conflict_count = found.size
+    owed = missing.owed(wafer)
+    outcome = Outcome { conflict_count: found.size, is_complete: owed.is_empty() }
     tree.add_file("map.csv", add => add(report.map_csv(wafer)))
     tree.add_file("summary.csv", add => add(report.summary_csv(wafer)))
     tree.add_file("conflicts.csv", add => add(report.conflicts_csv(found)))
+    tree.add_file("missing.csv", add => add(report.missing_csv(owed)))
   })
 
-  conflict_count
+  outcome
 }
 
 fn complain(exit_code: u8, message: Str) -> u8 {
@@ -94,7 +102,7 @@ fn run(options: Options) -> u8 {
     }
   }
 
-  conflict_count = merge_and_save(options) catch e {
+  Outcome { conflict_count, is_complete } = merge_and_save(options) catch e {
     if tasks.is_canceled() { return complain(3, "interrupted") }
     return match e {
       BadInput(bad) => complain(2, bad.message)
@@ -102,8 +110,17 @@ fn run(options: Options) -> u8 {
     }
   }
 
-  if conflict_count == 0 { return 0 }
-  complain(1, "{conflict_count.with_noun("conflict", "conflicts")}, listed in conflicts.csv")
+  var exit_code: u8 = 0
+  if conflict_count > 0 {
+    counted = conflict_count.with_noun("conflict", "conflicts")
+    exit_code = complain(1, "{counted}, listed in conflicts.csv")
+  }
+
+  if not is_complete {
+    exit_code = complain(4, "the merge is incomplete, and missing.csv lists what it lacks")
+  }
+
+  exit_code
 }
 
 fn main() -> u8 {

@@ -6,10 +6,11 @@ import server/scenarios {
 const header = "site,touchdown,x,y,bin\n"
 const command = "--contact 8 --out out map a b"
 
-// Runs a test's commands on a machine with a map and two streams that don't conflict.
+// Runs a test's commands on a machine with a map and two streams that neither conflict nor leave a
+// result owed.
 fn with_tool(scene: fn()) {
   files: [(Str, [u8])] = [
-    ("map", "x,y,site\n0,0,1\n1,0,1\n1,0,2\n2,0,2\n"),
+    ("map", "x,y,site\n0,0,1\n1,0,1\n1,0,2\n2,0,\n"),
     ("a", "site,touchdown,x,y,bin\n1,1,0,0,1\n1,2,1,0,8\n"),
     ("b", "site,touchdown,x,y,bin\n2,3,1,0,2\n"),
   ]
@@ -33,6 +34,7 @@ test "a merge with no conflicts saves its reports and exits with 0" with scenari
     expect run_command(command) == CommandResult {}
     expect rows("map") == ["0,0,1,pass,1,1", "1,0,2,hard_fail,2,3", "2,0,,untested,,"]
     expect rows("summary").has("all,,total,3") and rows("conflicts").is_empty()
+    expect read_file("out/missing.csv") == "reason,stream,site,x,y\n"
   })
 }
 
@@ -55,7 +57,7 @@ test "--pass replaces the default of bin 1" with scenarios {
 
 test "a merge with conflicts saves its reports and exits with 1" with scenarios {
   with_tool(() => {
-    write_file("b", "{header}2,3,0,0,5\n")
+    write_file("b", "{header}2,3,0,0,5\n2,1,1,0,8\n")
     expect run_command(command) == CommandResult {
       exit_code: 1,
       stderr: "touchdown-merge: 1 conflict, listed in conflicts.csv\n",
@@ -83,6 +85,28 @@ test "a site whose stream is left out still owes its result" with scenarios {
       == CommandResult { exit_code: 4, stderr: incomplete }
     expect read_file("out/missing.csv") == "reason,stream,site,x,y\nno_result,,2,1,0\n"
     expect rows("map") == ["0,0,1,pass,1,1", "1,0,1,pass,1,2"]
+  })
+}
+
+test "a result for another die doesn't pay what's owed, and its conflict is announced"
+    with scenarios {
+  with_shared_die(() => {
+    write_file("b", "{header}2,1,0,0,5\n")
+    expect run_command(command) == CommandResult {
+      exit_code: 4,
+      stderr: "touchdown-merge: 1 conflict, listed in conflicts.csv\n{incomplete}",
+    }
+
+    expect rows("missing") == ["no_result,,2,1,0"]
+  })
+}
+
+test "what's owed is in the map's order, and then by site number" with scenarios {
+  with_tool(() => {
+    write_file("map", "x,y,site\n3,-2,10\n-2,3,9\n3,4,\n3,-2,9\n3,-2,10\n3,-2,2\n")
+    write_file("a", "{header}2,1,3,-2,8\n")
+    expect run_command("--contact 8 --out out map a").exit_code == 4
+    expect rows("missing") == ["no_result,,9,3,-2", "no_result,,10,3,-2", "no_result,,9,-2,3"]
   })
 }
 
@@ -121,6 +145,8 @@ test "the reports keep x and y, keep the dies in order and sort the sites" with 
 
 test "one site's results in two streams give the same reports in either order" with scenarios {
   with_tool(() => {
+    write_file("map", "x,y,site\n0,0,1\n1,0,1\n2,0,\n")
+
     // On each line, the two streams have the same site and touchdown. They differ only in y, then
     // only in x, and then only in the bin.
     write_file("a", "{header}1,1,7,5,1\n1,2,7,5,1\n1,3,0,0,6\n1,4,1,0,9\n")
@@ -183,7 +209,7 @@ test "two merges into one folder don't mix their reports" with scenarios {
   with_tool(() => check_concurrent(command, "--contact 8 --out out map a"))
 }
 
-test "whatever fails, all three reports are saved or none is" with scenarios {
+test "whatever fails, all four reports are saved or none is" with scenarios {
   with_tool(() => check_all_or_nothing(command))
 }
 

@@ -1,6 +1,7 @@
-// The three CSV files that a merge writes. Every cell is a number or a fixed word, so none needs
+// The four CSV files that a merge writes. Every cell is a number or a fixed word, so none needs
 // quoting.
 import ./conflicts { Conflict }
+import ./missing { Owed }
 import ./results { Bin, Position, Result, Site }
 import ./wafer {
   Group, Wafer, arrival_order_keeps_bins, arrival_order_keeps_map, arrival_order_keeps_sites,
@@ -110,6 +111,21 @@ pub fn conflicts_csv(found: [Conflict]) -> Text {
   text
 }
 
+spec fn owed_row(owed: Owed) -> [u8] {
+  "no_result,,{owed.site},{owed.position.x},{owed.position.y}\n".bytes
+}
+
+pub fn missing_csv(owed: [Owed]) -> Text {
+  claim result.bytes == "reason,stream,site,x,y\n".bytes + owed.flat_map(owed_row)
+
+  var text = "reason,stream,site,x,y\n"
+  for each in owed {
+    text.add("no_result,,{each.site},{each.position.x},{each.position.y}\n")
+  }
+
+  text
+}
+
 // The claims' own copy of `result_cells`.
 spec fn cells(each: Result) -> [u8] {
   "{each.bin.number},{each.bin.kind.name},{each.site},{each.touchdown}".bytes
@@ -119,7 +135,7 @@ fn result_cells(result: Result) -> Text {
   "{result.bin.number},{result.bin.kind.name},{result.site},{result.touchdown}"
 }
 
-// The same results give the same three files, whichever site is faster.
+// The same results give the same files, whichever site is faster.
 pub proof fn arrival_order_keeps_map_csv(a: Wafer, b: Wafer) {
   require differ_only_in_arrival(a, b)
   claim map_csv(a) == map_csv(b)

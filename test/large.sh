@@ -25,6 +25,7 @@ code=0
 [ "$code" = 1 ]
 [ "$(grep -c ',contradiction,1,pass,.*,5,hard_fail,' merged/conflicts.csv)" = 10000 ]
 [ "$(wc -l < merged/conflicts.csv)" -eq 10001 ]
+[ "$(cat merged/missing.csv)" = reason,stream,site,x,y ]
 
 # Every die is in its place, with the bin that it should have.
 awk 'BEGIN {
@@ -41,3 +42,10 @@ printf 'all,1,pass,990000\nall,5,hard_fail,10000\nall,,untested,0\nall,,total,10
 awk -F, 'NR > 1 { n[$5 "," $3 "," $4]++; n[$5 ",,total"]++ } END { for (k in n) print k "," n[k] }' \
   merged/map.csv | sort > counted
 grep '^[0-9]' merged/summary.csv | sort | diff counted -
+
+# With only one site's stream, nearly a million results are owed.
+code=0
+"$PROGRAM" --contact 8 --out partial map site0 2> err || code=$?
+[ "$code" = 4 ]
+awk -F, 'NR == 1 { print "reason,stream,site,x,y" } NR > 1 && $3 != 0 { print "no_result,," $3 "," $1 "," $2 }' map |
+  cmp - partial/missing.csv

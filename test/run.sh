@@ -25,8 +25,11 @@ pipes=$(seq -f pipe%g 200)
 mkfifo $pipes
 { echo $header; seq 10000 | sed 's/.*/2,&,1,0,8/'; } > retests
 timeout 60 sh -c 'for n in $(seq 200 -1 1); do cat retests > pipe$n; done' &
-timeout 60 "$PROGRAM" --contact 8 --out many map $pipes
+code=0
+timeout 60 "$PROGRAM" --contact 8 --out many map $pipes 2> err || code=$?
 wait
+[ "$code" = 4 ]
+printf 'reason,stream,site,x,y\nno_result,,1,0,0\nno_result,,1,1,0\n' | diff - many/missing.csv
 printf 'x,y,bin,kind,site,touchdown\n0,0,,untested,,\n1,0,8,contact,2,10000\n' | diff - many/map.csv
 
 # A pipe or a file can't be given twice, under any name.

@@ -1,0 +1,44 @@
+// The results that the sites still owe.
+import ./results { Position, Site }
+import ./wafer { Wafer, arrival_order_keeps_map, differ_only_in_arrival }
+
+pub data Owed { site: Site, position: Position }
+
+spec fn is_listed_before(dies: [Position], a: Owed, b: Owed) -> Bool {
+  if a.position == b.position { return a.site < b.site }
+  (dies.find(a.position) else -1) < (dies.find(b.position) else -1)
+}
+
+// Returns the results that are owed, in the map's order and then by site.
+pub fn owed(wafer: Wafer) -> List<Owed> {
+  claim every each: Owed { result.has(each) == wafer.is_owed(each.site, each.position) }
+
+  // The order is strict, so none is listed twice.
+  claim result.strictly_sorted((a, b) => is_listed_before(wafer.dies.keys(), a, b))
+
+  var found = List<Owed>()
+  for position, die in wafer.dies {
+    invariant every each: Owed {
+      found.has(each) == (wafer.is_owed(each.site, each.position) and not _rest.has(each.position))
+    }
+
+    invariant found.strictly_sorted((a, b) => is_listed_before(wafer.dies.keys(), a, b))
+
+    found.append(die.silent_sites().map(site => Owed { site, position }))
+  }
+
+  found
+}
+
+// The same results leave the same ones owed, whichever site is faster.
+pub proof fn arrival_order_keeps_owed(a: Wafer, b: Wafer) {
+  require differ_only_in_arrival(a, b)
+  claim owed(a) == owed(b)
+
+  arrival_order_keeps_map(a, b)
+  prove every each: Owed {
+    a.is_owed(each.site, each.position) == b.is_owed(each.site, each.position)
+  }
+
+  same_members_sorted(owed(a), owed(b), (one, other) => is_listed_before(a.dies.keys(), one, other))
+}
