@@ -110,6 +110,16 @@ test "what's owed is in the map's order, and then by site number" with scenarios
   })
 }
 
+test "with --require-end, a stream that stops before its retest is unfinished" with scenarios {
+  with_shared_die(() => {
+    write_file("a", "{header}1,1,0,0,1\n1,2,1,0,1\nend\n")
+    write_file("b", "{header}2,1,1,0,1\n")
+    expect run_command("--require-end {command}")
+      == CommandResult { exit_code: 4, stderr: incomplete }
+    expect read_file("out/missing.csv") == "reason,stream,site,x,y\nunfinished,b,,,\n"
+  })
+}
+
 test "the reports keep x and y, keep the dies in order and sort the sites" with scenarios {
   with_tool(() => {
     write_file("map", "x,y,site\n3,-2,10\n-2,3,9\n3,4,\n-2,3,10\n-2,-5,2\n")
