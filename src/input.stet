@@ -59,6 +59,9 @@ pub fn read_stream<E>(path: Path, plan: BinPlan, handle: fn(Result) fails E) fai
 
 // Calls `handle` with each row of a file or a pipe, and the number of its line.
 fn each_row<T: csv.Csv + Owned, E>(path: Path, handle: fn(T, Int) fails E) fails E | BadInput {
+  // A line that was cut off is never read as a row.
+  claim before csv.LineReader.add_line(_, line) { line.ends_with("\n") }
+
   file = io.open(path) catch e { fail BadInput { message: e.unquoted() } }
   when_opened = stat_of(file)
   var reader = file.reader()

@@ -342,45 +342,54 @@ fn model_owed(map: [Cover], dies: [FewDies], all_sent: [Sent]) -> List<Text> {
   lines
 }
 
-fn write_inputs(map: [Cover], all_sent: [Sent]) {
-  map_lines = map.map(row => {
-    "{row.die.cells()},{row.site.map(site => "{site.number}") else ""}\n"
-  })
-
-  write_file("map", "x,y,site\n" + map_lines.join(""))
-
-  for stream in 1..=3 {
-    lines = all_sent
-      .filter(sent => sent.stream == stream)
-      .map(sent => "{sent.site.number},{sent.touchdown},{sent.die.cells()},{sent.bin.number}\n")
-    write_file("s{stream}", header + lines.join(""))
-  }
+fn write_map(map: [Cover]) {
+  lines = map.map(row => "{row.die.cells()},{row.site.map(site => "{site.number}") else ""}\n")
+  write_file("map", "x,y,site\n" + lines.join(""))
 }
 
-fn expect_model_reports(map: [Cover], all_sent: [Sent]) {
+fn stream_text(all_sent: [Sent], stream: Int) -> Text {
+  lines = all_sent
+    .filter(sent => sent.stream == stream)
+    .map(sent => "{sent.site.number},{sent.touchdown},{sent.die.cells()},{sent.bin.number}\n")
+  header + lines.join("")
+}
+
+// Merges the inputs that have been written. `arrived` is the whole rows of their streams.
+fn expect_model_merge(options: Str, map: [Cover], arrived: [Sent], unfinished: [Text] = []) {
   var dies = List<FewDies>()
   for row in map { dies.push_unique(row.die) }
 
-  measured = model_measured(all_sent)
+  streams = each("s1 s2 s3", "s3 s2 s1")
+  measured = model_measured(arrived)
   finals = dies.filter_map(die => model_final(map, measured, die))
   expected_conflicts = measured.filter_map(sent => model_conflict(map, measured, sent))
-  expected_missing = model_owed(map, dies, all_sent)
   expected_map = dies.map(die => {
     "{die.cells()},{model_final(map, measured, die).map(kept => kept.cells()) else ",untested,,"}"
   })
 
+  unfinished_rows = streams.words().filter_map(name => {
+    if unfinished.has(name) { "unfinished,{name},,," } else { none }
+  })
+
+  expected_missing = unfinished_rows + model_owed(map, dies, arrived)
+
+  bins = "--pass 1 --pass 2 --contact 8 --contact 9"
+  outcome = run_command("{options} {bins} --out out map {streams}")
+  code_if_complete = if expected_conflicts.is_empty() { 0 } else { 1 }
+  expect outcome.exit_code == if expected_missing.is_empty() { code_if_complete } else { 4 }
+  expect outcome.stderr.contains("conflicts.csv") == not expected_conflicts.is_empty()
+  expect outcome.stderr.contains("missing.csv") == not expected_missing.is_empty()
+  expect rows("map") == expected_map
+  expect rows("summary") == model_summary(map, dies.size, finals)
+  expect rows("conflicts") == expected_conflicts
+  expect rows("missing") == expected_missing
+}
+
+fn expect_model_reports(map: [Cover], all_sent: [Sent]) {
   with_tool(() => {
-    write_inputs(map, all_sent)
-    streams = each("s1 s2 s3", "s3 s2 s1")
-    outcome = run_command("--pass 1 --pass 2 --contact 8 --contact 9 --out out map {streams}")
-    code_if_complete = if expected_conflicts.is_empty() { 0 } else { 1 }
-    expect outcome.exit_code == if expected_missing.is_empty() { code_if_complete } else { 4 }
-    expect outcome.stderr.contains("conflicts.csv") == not expected_conflicts.is_empty()
-    expect outcome.stderr.contains("missing.csv") == not expected_missing.is_empty()
-    expect rows("map") == expected_map
-    expect rows("summary") == model_summary(map, dies.size, finals)
-    expect rows("conflicts") == expected_conflicts
-    expect rows("missing") == expected_missing
+    write_map(map)
+    for stream in 1..=3 { write_file("s{stream}", stream_text(all_sent, stream)) }
+    expect_model_merge("", map, all_sent)
   })
 }
 
@@ -407,4 +416,31 @@ test "they match it when nothing is owed" (map: List<Cover>, all_sent: List<Sent
   })
 
   expect_model_reports(map, all_sent + contacts)
+}
+
+// A stream's writer sends its rows and `end`, unless it dies and so loses its last bytes.
+data StreamWriter { uses_crlf: Bool, lost_bytes: u8? }
+
+test "they match it wherever a writer dies" (
+  map: List<Cover>,
+  all_sent: List<Sent>,
+  writers: [StreamWriter; 3],
+) with scenarios {
+  with_tool(() => {
+    write_map(map)
+    var arrived = List<Sent>(), unfinished = List<Text>()
+    for index, writer in writers {
+      stream = index + 1
+      ending = if writer.uses_crlf { "\r\n" } else { "\n" }
+      whole = "{stream_text(all_sent, stream)}end\n".replace("\n", ending)
+      written = whole.first_bytes(whole.size - Int(writer.lost_bytes else 0) % (whole.size + 1))
+      write_file("s{stream}", written)
+
+      whole_rows = max(written.count("\n") - 1, 0)
+      arrived.extend(all_sent.filter(sent => sent.stream == stream).first_items(whole_rows))
+      if written != whole { unfinished.push("s{stream}") }
+    }
+
+    expect_model_merge("--require-end", map, arrived, unfinished)
+  })
 }
