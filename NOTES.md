@@ -1,7 +1,6 @@
 # Notes
 
 ## Open questions about the spec
-- **How does the merger know that a site has finished?** It doesn't, since a stream has no end marker. If a pipe's writer dies or closes it after a whole line, or a plain file grows after it was read, the later results are missed with no warning. A die whose hard fail was among them can be shipped as good. A required last row would rule that out, but the testers would have to write it.
 - **Should one bad input discard the other streams?** It does, since what was lost could be a hard fail. But a pipe can't be read again, so those results are gone unless the sites keep a copy. The merger could instead save what it has, marked as incomplete.
 - **Does a lot's stream hold more than one wafer?** The spec speaks of a lot's streams, but of one wafer map. A run merges one wafer, so a lot takes a run for each. A stream with a column that the merger doesn't know, such as `wafer`, is refused, so that two wafers' dies aren't mixed. Without that column they can't be told apart, and one wafer's pass would replace another's contact failure.
 - **What makes a retest "later"?** A higher touchdown number, which all the sites are taken to share. It isn't the order of arrival, since a slow stream would then change the map.
@@ -17,8 +16,9 @@
 5. A result from a site whose footprint doesn't cover the die never changes the map, and is always listed as a conflict.
 6. No contradiction is hidden: a pass or a hard fail that disagrees with the die's final bin is listed, with both sites and both touchdowns.
 7. The same streams give the same files, whichever site is faster.
-8. Exit code 0 or 1 means that every site reported on every die that it covers.
-9. missing.csv lists each owed result once, and nothing else.
+8. Exit code 0 or 1 means that every site reported on every die that it covers and, with `--require-end`, that every stream reached its `end`.
+9. missing.csv lists each owed result and each unfinished stream once, and nothing else, whichever site is faster.
+10. A line that was cut off never gives a die a bin.
 
 ## Other rules
 - Results with the same touchdown number are taken in the order of their sites, and then of their lines. If one site's results come in two streams, the lines can tie too, and the lower bin is then taken first.
@@ -27,10 +27,12 @@
 - A row's `site` says whose result it is, so one stream may carry several sites. The same stream can't be given twice.
 - Sites, touchdowns and bins are whole numbers from 0. Coordinates may be negative. A number may be padded, or be written as in +5 or 5.0.
 - An input needs its header, with exactly its columns in any order. Blank lines are skipped, and a line may be as long as the CSV library's limit of 1 MiB.
-- One damaged line ends the merge with nothing saved, since it could have been a hard fail. So does a read that fails, and so does a last line with no newline, since bin 17 could have been cut to bin 1.
+- One damaged line ends the merge with nothing saved, since it could have been a hard fail. So does a read that fails. A last line with no newline is damage too, since bin 17 could have been cut to bin 1, unless it's in a stream that `--require-end` lists as unfinished.
+- Even with `--require-end`, a line that's over the limit is damage, whether or not it was cut off. So is a cut line after `end`, even a lone CR, and so is an `end` before the header. A line of spaces isn't blank.
+- A stream is read until it closes, even after its `end`, since damage could follow.
+- A stream's name in missing.csv has the bytes that it was given in, with CSV's quotes if it needs them.
 - The map or a stream has changed if its size or modification time differs at the end of its read, even if it has only grown. Renaming or removing it isn't a change. An edit that keeps both the size and the time goes unnoticed.
 - A stream has no time limit, and a silent one holds up no other.
-- A stream that stops after a whole line counts as finished, and the dies that it didn't reach keep the results that they have, if any.
 - map.csv follows the input map's order, and conflicts.csv is in the order of touchdowns. Conflicts that tie in touchdown, site, line and bin are in the order of y, and then of x.
 - The summary leaves out empty bins, but has a total for every site on the map. Its sites and bins are in numerical order.
 - The reports and their folder get the permissions that the umask allows.

@@ -10,6 +10,9 @@ Merges the results that several probe sites stream for one wafer. It reads all t
 ## Input
 - **The wafer map** is CSV with the columns `x,y,site`. A die has a row for each site that covers it, or one row with an empty site if none does.
 - **A stream** is CSV with the columns `site,touchdown,x,y,bin`. A higher touchdown number is later. Use a pipe for a site that's still testing. A plain file is read once, without waiting for more: it's refused if it changes during that read, and anything that's added afterward is missed.
+- **A stream's last row** may be a line that's exactly `end`. Only blank lines may follow it, and the map has no such row.
+
+With `--require-end`, a stream that stops before a whole `end` line is unfinished, even if it stops before its header or partway through a line. Its whole rows are merged, and a line that was cut off is dropped. Without the option, a stream with no header or with a cut line is refused, and one that stops between two lines looks finished. **So without `--require-end`, a lost retest goes unnoticed,** and a bad die can keep its earlier pass.
 
 ## A die's final bin
 1. If the die has a hard fail, it keeps the earliest one.
@@ -46,7 +49,7 @@ conflicts.csv has each result that was set aside, and the one that its die kept.
     1,0,contradiction,1,pass,1,3,5,hard_fail,2,1
     0,0,outside_footprint,6,hard_fail,2,4,1,pass,1,2
 
-missing.csv has each result that's still owed, in map.csv's order and then by site. A site owes a result for each die that it covers. Any bin will do, even a contact failure, but another site's result won't. If the file has any row, the merge is incomplete, and the other reports are made from the results that did arrive:
+missing.csv has each unfinished stream, in the command line's order and named as it was given, in a row such as `unfinished,b.csv,,,`. Then it has each result that's still owed, in map.csv's order and then by site. A site owes a result for each die that it covers. Any bin will do, even a contact failure, but another site's result won't. If the file has any row, the merge is incomplete, and the other reports are made from the results that did arrive:
 
     reason,stream,site,x,y
     no_result,,2,3,0
@@ -60,7 +63,7 @@ missing.csv has each result that's still owed, in map.csv's order and then by si
 | 4 | It saved the reports, but the merge is incomplete: see missing.csv. There may be conflicts too. |
 
 ## What's proved
-The proofs start from the wafer map and the results once they've been read, and end at the text of the four reports. They cover the calls that return, so they don't rule out a panic or running out of memory.
+Most of the proofs start from the wafer map and the results once they've been read, and end at the text of the four reports. They cover the calls that return, so they don't rule out a panic or running out of memory.
 
 **Bins.** A bin is a contact failure exactly if `--contact` names it, a pass if only `--pass` does, and otherwise a hard fail.
 
@@ -76,13 +79,16 @@ The proofs start from the wafer map and the results once they've been read, and 
 - map.csv has one row for each die, in the map's order, with its x and y and the result that it kept.
 - Each number in summary.csv is the map's own total. It lists each bin that has a die and each site on the map, once and in order, and no others.
 - conflicts.csv lists each result from outside its site's footprint, and each pass or hard fail that disagrees with its die's final bin. It lists nothing else. Each is there as often as it arrived, in order, with the right reason and the result that its die kept.
-- missing.csv lists each result that's owed once, in the map's order and then by site, and no other result.
-- The same results give the same rows in all four, in whatever order they arrive.
-- The merge ends with exit code 0 or 1 only if every site reported on every die that it covers.
+- missing.csv lists each result that's owed once, in the map's order and then by site, and no other result. That its `unfinished` rows name the right streams is only tested.
+- The same results give the same text in the first three, and the same owed results, in whatever order they arrive.
 - No report is written after a read fails on an input that's already open. Refusing one that's missing, damaged or changed is only tested.
 
+**Missing results:**
+- A merge ends with exit code 0 or 1 only if the map has a result from every site for every die that it covers and, with `--require-end`, a whole `end` line was found in every stream that was read. That all the streams are read is only tested.
+- A line with no newline is never given to the CSV reader, so a line that was cut off can't become a result.
+
 ## What's only tested
-- Reading the options and the CSV: that each row becomes the right die or result, with the kind that its bin should have, and that input is refused if it's damaged, or changes as it's read. The whole command is compared with a simple model on generated maps and streams.
+- Reading the options and the CSV: that each row becomes the right die or result, with the kind that its bin should have, and that input is refused if it's damaged, or changes as it's read. The whole command is compared with a simple model on generated maps and streams, including streams that stop at any byte.
 - That each result reaches the map exactly once. Simulations interleave the sites and inject faults, and check the bins and the counts after every result.
 - That each report's text is saved under its own name, and the rest of what the exit codes mean.
 - That the four reports appear together or not at all, through a kill, a power loss, a failing disk or a second merge into the same folder.

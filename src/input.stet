@@ -32,10 +32,13 @@ MapRow is csv.Csv
 data StreamRow { site: Site, touchdown: Touchdown, x: Int, y: Int, bin: BinNumber }
 StreamRow is csv.Csv
 
+// Whether an input has a last row, `end`, to show that its writer didn't die.
+pub type EndRow = not_allowed | optional | required
+
 // Returns the untested wafer that a map describes.
 pub fn read_map(path: Path) -> Wafer fails BadInput {
   var footprints = Map<Position, List<Site>>()
-  each_row<MapRow, BadInput>(path, (row, _) => {
+  _ = each_row<MapRow, BadInput>(path, :not_allowed, (row, _) => {
     edit sites = footprints.get_or_insert(Position { x: row.x, y: row.y }, [])
     if row.site is some(site) { sites.push_unique(site) }
   })
@@ -43,9 +46,18 @@ pub fn read_map(path: Path) -> Wafer fails BadInput {
   Wafer.new(footprints)
 }
 
-// Passes each of a stream's results to `handle` as soon as its line has arrived.
-pub fn read_stream<E>(path: Path, plan: BinPlan, handle: fn(Result) fails E) fails E | BadInput {
-  each_row<StreamRow, E>(path, (row, line) => {
+// Passes each of a stream's results to `handle` as soon as its line has arrived. Returns false if
+// the stream is unfinished.
+pub fn read_stream<E>(
+  path: Path,
+  plan: BinPlan,
+  end_row: EndRow,
+  handle: fn(Result) fails E,
+) -> Bool fails E | BadInput {
+  // A stream is unfinished exactly if its `end` is required, and no whole one was found.
+  claim if succeeds { result == (end_row is not :required or is_end returned true) }
+
+  each_row<StreamRow, E>(path, end_row, (row, line) => {
     position = Position { x: row.x, y: row.y }
     handle(Result {
       site: row.site,
@@ -57,8 +69,12 @@ pub fn read_stream<E>(path: Path, plan: BinPlan, handle: fn(Result) fails E) fai
   })
 }
 
-// Calls `handle` with each row of a file or a pipe, and the number of its line.
-fn each_row<T: csv.Csv + Owned, E>(path: Path, handle: fn(T, Int) fails E) fails E | BadInput {
+// Calls `handle` with each row of a file or a pipe, and the number of its line. Returns false if
+// it stopped before an `end` that's required.
+fn each_row<T: csv.Csv + Owned, E>(path: Path, end_row: EndRow, handle: fn(T, Int) fails E) -> Bool
+    fails E | BadInput {
+  claim if succeeds { io.Reader.next never failed }
+
   // A line that was cut off is never read as a row.
   claim before csv.LineReader.add_line(_, line) { line.ends_with("\n") }
 
@@ -67,13 +83,23 @@ fn each_row<T: csv.Csv + Owned, E>(path: Path, handle: fn(T, Int) fails E) fails
   var reader = file.reader()
   var rows = csv.named_line_reader(',')
   var lines = streams.LineReader.new_fail_fast(rows.max_row_bytes)
+  var has_reached_end = false
   while next_line(edit reader, edit lines) {
-    row = parse_line<T>(edit rows, lines.line_with_ending()) catch BadInput { message } {
+    line = lines.line_with_ending()
+    if end_row is :required and not line.ends_with("\n") { break }
+    if end_row is not :not_allowed and not rows.names.is_empty() and is_end(line) {
+      has_reached_end = true
+      break
+    }
+
+    row = parse_line<T>(edit rows, line) catch BadInput { message } {
       fail BadInput { message: "{reader.name}: line {lines.number}: {message}" }
     }
 
     if row is some(found) { handle(found, lines.number) }
   }
+
+  if has_reached_end { check_rest_is_blank(edit reader, edit lines) }
 
   // A Reader doesn't notice that its file was written over, and would join the two versions. That
   // can look the same as a file that has only grown, so any change is refused.
@@ -81,8 +107,34 @@ fn each_row<T: csv.Csv + Owned, E>(path: Path, handle: fn(T, Int) fails E) fails
     fail BadInput { message: "{reader.name}: it changed while it was being read" }
   }
 
+  if end_row is :required { return has_reached_end }
   if rows.names.is_empty() {
     fail BadInput { message: "{reader.name}: it ended before its header" }
+  }
+
+  true
+}
+
+fn is_end(line: [u8]) -> Bool { line == "end\n" or line == "end\r\n" }
+
+fn check_rest_is_blank(edit reader: io.Reader, edit lines: streams.LineReader) fails BadInput {
+  claim if succeeds { io.Reader.next never failed }
+
+  loop {
+    number = lines.number + 1
+    is_blank = {
+      if not lines.next(() => reader.next()) { return }
+      lines.line().is_empty()
+    } catch e {
+      match e {
+        io.Error(failure) => fail BadInput { message: failure.unquoted() }
+        streams.LineTooLong(_) => false
+      }
+    }
+
+    if not is_blank {
+      fail BadInput { message: "{reader.name}: line {number}: only blank lines may follow `end`" }
+    }
   }
 }
 

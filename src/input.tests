@@ -11,15 +11,19 @@ fn map_of(text: Str) -> Wafer {
   read_map("map")
 }
 
-fn results_of(contents: [u8]) -> List<Result> {
+// Returns a stream's results, and whether it's finished.
+fn read_all(contents: [u8], end_row: EndRow) -> (List<Result>, Bool) {
   Fs.files["s"] = copy contents
   var found = List<Result>()
-  read_stream("s", BinPlan { pass: [1, 2], contact: [8, 9] }, each => found.push(each))
-  found
+  is_finished =
+    read_stream("s", BinPlan { pass: [1, 2], contact: [8, 9] }, end_row, each => found.push(each))
+  (found, is_finished)
 }
 
-fn complaint(contents: [u8]) -> Text {
-  _ = results_of(contents) catch e { return e.message }
+fn results_of(contents: [u8]) -> List<Result> { read_all(contents, :optional).0 }
+
+fn complaint(contents: [u8], end_row: EndRow = :optional) -> Text {
+  _ = read_all(contents, end_row) catch e { return e.message }
   "none"
 }
 
@@ -93,14 +97,59 @@ test "a stream that's cut anywhere never gives a result that wasn't sent" {
   expect found == results_of(whole).first_items(found.size)
 }
 
+test "if `end` is required, a stream that's cut anywhere gives its whole rows and is unfinished" {
+  whole = "\u{feff}{header}1,1,0,0,17\n1,2,1,0,\"25\"\nend\n".replace("\n", each("\n", "\r\n"))
+  cut = whole.bytes[..each(0..whole.size)]
+  whole_rows = max(cut.count(byte => byte == '\n') - 1, 0)
+  (found, is_finished) = read_all(cut, :required)
+  expect found == results_of(whole).first_items(whole_rows) and not is_finished
+}
+
+test "`end` finishes a stream, and blank lines may follow it" {
+  ending = each("end\n", "end\r\n", "\nend\n\r\n\n")
+  expect read_all("{header}1,1,0,0,5\n{ending}", each(:optional, :required))
+    == ([result(1, 1, 0, 5)], true)
+  expect read_all(header + ending, :required) == ([], true)
+}
+
+test "anything else after `end` is refused with its line, even if it's cut off or too long" {
+  rest = each("1,1,0,0,5\n", "end\n", " \n", "1,1", "\r", "1".repeat(2_000_000))
+  expect complaint("{header}end\n\n{rest}", each(:optional, :required))
+    == "s: line 4: only blank lines may follow `end`"
+}
+
+test "only a line that's exactly `end`, after a stream's header, is its end" {
+  end_row = each(EndRow.optional, :required)
+  line = each("END", " end", "end ", "\"end\"", "end,,,,", "ended", "end\r\r")
+  expect complaint("{header}{line}\n", end_row).starts_with("s: line 2: ")
+  expect complaint("end\n", end_row)
+    == "s: line 1: the header has to be site,touchdown,x,y,bin, in any order"
+  expect complaint("{header}end")
+    == "s: line 2: it doesn't end with a newline, so it may have been cut off"
+  expect map_of("x,y,site\n0,0,1\nend\n") fails BadInput {
+    message: "map: line 3: a row has a different number of cells than the header",
+  }
+}
+
+test "a file that changes as it's read is refused, however it ends" {
+  Fs.files["s"] = concat([header, "1,1,0,0,1\n", each("", "1,2,0", "end\n")])
+  plan = BinPlan { pass: [1], contact: [8] }
+  expect read_stream(
+    "s",
+    plan,
+    :required,
+    _ => Fs.write_file("s", copy Fs.files["s"]),
+  ) fails BadInput { message: "s: it changed while it was being read" }
+}
+
 test "a read that fails partway isn't taken for the end of the stream" {
   Fs.files["s"] = concat([header, "1,1,0,0,1\n".repeat(10_000), "1,2,0,0,5\n"])
   plan = BinPlan { pass: [1], contact: [8] }
 
   // The file shrinks once its first result is in, so the next read fails.
-  expect read_stream("s", plan, _ => { Fs.files["s"] = [] }) fails BadInput {
-    message: "s: it's busy",
-  }
+  expect read_stream("s", plan, each(:optional, :required), _ => {
+    Fs.files["s"] = []
+  }) fails BadInput { message: "s: it's busy" }
 }
 
 test "a stream that's overwritten while it's read is refused" {
@@ -108,7 +157,7 @@ test "a stream that's overwritten while it's read is refused" {
   plan = BinPlan { pass: [1], contact: [8] }
 
   // The die fails in both versions, but not in the start of one with the end of the other.
-  expect read_stream("s", plan, arrived => if arrived.line == 2 {
+  expect read_stream("s", plan, each(:optional, :required), arrived => if arrived.line == 2 {
     Fs.write_file("s", concat([header, "1,2,0,0,5\n", "1,1,0,0,1\n".repeat(1000)]))
   }) fails BadInput { message: "s: it changed while it was being read" }
 }
@@ -149,7 +198,7 @@ test "an input's rows are all that its file holds, or it's refused" (change: Cha
   // If only its name is given away, the file that was opened is still whole.
   is_intact = change is :rename_over | :remove
   var bins = List<BinNumber>()
-  each_row<StreamRow, io.Error>("s", (row, _) => {
+  _ = each_row<StreamRow, io.Error>("s", each(EndRow.all), (row, _) => {
     if bins.size == at { make_change(change) }
     bins.push(row.bin)
   }) catch BadInput(_) {
@@ -164,6 +213,6 @@ test "an input's rows are all that its file holds, or it's refused" (change: Cha
 test "a changed byte is read or refused, with no panic" (position: u8, byte: u8) {
   var contents = concat([header, "1,1,0,0,17\n1,2,1,0,25\n"])
   contents[Int(position) % contents.size] = byte
-  message = complaint(contents)
+  message = complaint(contents, each(:optional, :required))
   expect message == "none" or message.starts_with("s: ")
 }

@@ -7,7 +7,7 @@ import sockets
 import system
 import tasks
 import ./conflicts
-import ./input { BadInput, BinPlan }
+import ./input { BadInput, BinPlan, EndRow }
 import ./merge
 import ./missing
 import ./report
@@ -16,6 +16,7 @@ import ./results { BinNumber }
 // Merges the results that several probe sites stream for one wafer into one final bin for each die.
 // A bin that is neither --pass nor --contact is a hard fail.
 // Each site owes a result for each die that it covers. missing.csv lists what didn't arrive.
+// A stream may finish with a line that is exactly `end`.
 // Exits with 0 if there are no conflicts, 1 if there are, 2 for bad input, and 3 if it can't save.
 // If missing.csv has a row, the merge is incomplete, and it exits with 4 in place of 0 or 1.
 data Options {
@@ -24,6 +25,7 @@ data Options {
   out: cli.File,                // a new folder for map.csv, summary.csv, conflicts.csv, missing.csv
   contact: Bins,                // a bin that means a contact failure
   pass: List<BinNumber> = [1],  // a bin that means a good die, by default 1
+  require_end: Bool,            // list a stream as unfinished if it stops before its `end` line
 } where not pass.any(bin => contact.has(bin)), "a bin can't be both --pass and --contact"
 
 type Streams = List<cli.File> where it.size > 0
@@ -68,20 +70,28 @@ fn merge_and_save(options: Options) -> Outcome {
 
   check_distinct(options.streams)
   plan = BinPlan { pass: options.pass, contact: options.contact }
+  end_row: EndRow = if options.require_end { :required } else { :optional }
   var wafer = input.read_map(options.map.path()), outcome = Outcome {}
 
   // A pipe can't be read again, so the folder is claimed before the streams are touched.
   tree_options = system.TreeOptions { max_total_bytes: system.no_limit, mode: 0o666 }
   file_trees.save_tree_with(options.out.path(), tree_options, tree => {
-    merge.run(options.streams.map(stream => stream.path()), plan, new => wafer.apply(new))
+    paths = options.streams.map(stream => stream.path())
+    finished = merge.run(paths, plan, end_row, new => wafer.apply(new))
 
     found = conflicts.list(wafer)
     owed = missing.owed(wafer)
-    outcome = Outcome { conflict_count: found.size, is_complete: owed.is_empty() }
+    unfinished = missing.unfinished(options.streams.map(stream => copy stream.text()), finished)
+    is_complete = owed.is_empty() and unfinished.is_empty()
+    outcome = Outcome { conflict_count: found.size, is_complete }
     tree.add_file("map.csv", add => add(report.map_csv(wafer)))
     tree.add_file("summary.csv", add => add(report.summary_csv(wafer)))
     tree.add_file("conflicts.csv", add => add(report.conflicts_csv(found)))
-    tree.add_file("missing.csv", add => add(report.missing_csv(owed)))
+
+    // A stream's name keeps the bytes that it was given in, even if they aren't UTF-8.
+    tree.add_file("missing.csv", add => {
+      add(system.raw_name_bytes(report.missing_csv(unfinished, owed)))
+    })
   })
 
   outcome
@@ -99,6 +109,13 @@ fn run(options: Options) -> u8 {
       every position, die in wafer.dies {
         every site in die.sites { not wafer.is_owed(site, position) }
       }
+    }
+  }
+
+  // It also means that no stream was unfinished.
+  claim if result <= 1 {
+    every input.read_stream(_, _, end_row, _) returned is_finished {
+      is_finished and (end_row is :required) == options.require_end
     }
   }
 

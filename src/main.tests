@@ -77,6 +77,14 @@ fn with_shared_die(scene: fn()) {
   })
 }
 
+// The same, where site 1's stream has its `end`.
+fn with_site_1_ended(scene: fn()) {
+  with_shared_die(() => {
+    write_file("a", "{header}1,1,0,0,1\n1,2,1,0,1\nend\n")
+    scene()
+  })
+}
+
 const incomplete = "touchdown-merge: the merge is incomplete, and missing.csv lists what it lacks\n"
 
 test "a site whose stream is left out still owes its result" with scenarios {
@@ -111,12 +119,69 @@ test "what's owed is in the map's order, and then by site number" with scenarios
 }
 
 test "with --require-end, a stream that stops before its retest is unfinished" with scenarios {
-  with_shared_die(() => {
-    write_file("a", "{header}1,1,0,0,1\n1,2,1,0,1\nend\n")
+  with_site_1_ended(() => {
     write_file("b", "{header}2,1,1,0,1\n")
     expect run_command("--require-end {command}")
       == CommandResult { exit_code: 4, stderr: incomplete }
     expect read_file("out/missing.csv") == "reason,stream,site,x,y\nunfinished,b,,,\n"
+  })
+}
+
+test "with the retest and its `end`, nothing is missing and the die fails" with scenarios {
+  with_site_1_ended(() => {
+    write_file("b", "{header}2,1,1,0,1\n2,3,1,0,5\nend\n")
+    expect run_command("--require-end {command}") == CommandResult {
+      exit_code: 1,
+      stderr: "touchdown-merge: 2 conflicts, listed in conflicts.csv\n",
+    }
+
+    expect rows("missing").is_empty() and rows("map").has("1,0,5,hard_fail,2,3")
+  })
+}
+
+test "without --require-end, a stream may have an `end` or not" with scenarios {
+  with_tool(() => {
+    write_file("a", "site,touchdown,x,y,bin\r\n1,1,0,0,1\r\n1,2,1,0,1\r\nend\r\n\r\n")
+    write_file("b", "{header}2,1,1,0,8\n")
+    expect run_command(command) == CommandResult {} and rows("missing").is_empty()
+  })
+}
+
+test "with --require-end, a line that was cut off is no result" with scenarios {
+  with_site_1_ended(() => {
+    write_file("b", "{header}2,1,1,0,1")
+    expect run_command("--require-end {command}")
+      == CommandResult { exit_code: 4, stderr: incomplete }
+    expect rows("missing") == ["unfinished,b,,,", "no_result,,2,1,0"]
+  })
+}
+
+test "--require-end excuses no other damage, nor a map that was cut off" with scenarios {
+  with_site_1_ended(() => {
+    strict = "--require-end {command}"
+    write_file("b", "{header}2,1,1,0,1\nend\n2,3,1,0,5\n")
+    expect_refusal(each(command, strict), 2, "b: line 4: only blank lines may follow `end`")
+
+    write_file("b", "{header}2,1,1,0\n")
+    expect_refusal(strict, 2, "b: line 2: a row has a different number of cells than the header")
+
+    write_file("b", "")
+    expect_refusal("{strict} c", 2, "c: no such file or folder")
+
+    write_file("map", "x,y,site\n0,0,1")
+    expect_refusal(
+      strict,
+      2,
+      "map: line 2: it doesn't end with a newline, so it may have been cut off",
+    )
+  })
+}
+
+test "an unfinished stream is named as it was given, in quotes if it needs them" with scenarios {
+  with_tool(() => {
+    write_file(`c,"d"`, "")
+    expect run_command(`--require-end --contact 8 --out out map ./b 'c,"d"' a`).exit_code == 4
+    expect rows("missing") == ["unfinished,./b,,,", `unfinished,"c,""d""",,,`, "unfinished,a,,,"]
   })
 }
 

@@ -1,26 +1,40 @@
 // Reads all the sites' streams at once, and hands their results to one owner.
+import io
 import tasks
 import server/mailbox
-import ./input { BinPlan }
+import ./input { BinPlan, EndRow }
 import ./results { Result }
 
 shared port Arrivals = mailbox.Mailbox<Result, ()>
 
 // Calls `apply` with each result in the order of arrival, one at a time, and returns when every
 // stream has ended. Each stream has a task of its own, so a silent site holds up no other. If one
-// can't be read, the rest are canceled and this fails.
-pub fn run(streams: [Path], plan: BinPlan, apply: fn(Result)) {
+// can't be read, the rest are canceled and this fails. The result says of each stream whether it's
+// finished.
+pub fn run(streams: [Path], plan: BinPlan, end_row: EndRow, apply: fn(Result)) -> List<Bool> {
+  claim if succeeds { io.Reader.next never failed }
+
+  // An unfinished stream isn't passed off as finished.
+  claim if succeeds {
+    every input.read_stream(_, _, asked, _) returned is_finished {
+      asked == end_row and (is_finished or result.has(false))
+    }
+  }
+
   with Arrivals = mailbox.new() {
-    _ = tasks.all(
+    (_, finished) = tasks.all(
       () => mailbox.serve(Arrivals, arrived => apply(arrived)),
       () => {
-        tasks.each_index(streams.size, index => forward(streams[index], plan))
+        answers = tasks.map(streams, stream => forward(stream, plan, end_row))
         Arrivals.close()
+        answers
       },
     )
+
+    finished
   }
 }
 
-fn forward(stream: Path, plan: BinPlan) {
-  input.read_stream(stream, plan, arrived => mailbox.call(Arrivals, arrived))
+fn forward(stream: Path, plan: BinPlan, end_row: EndRow) -> Bool {
+  input.read_stream(stream, plan, end_row, arrived => mailbox.call(Arrivals, arrived))
 }

@@ -36,7 +36,7 @@ fn write_streams() {
 
 fn merge_streams() {
   streams: List<Path> = ["site1", "site2", "site3"]
-  run(streams, BinPlan { pass: [1, 2], contact: [8, 9] }, new => Watched.apply(new))
+  _ = run(streams, BinPlan { pass: [1, 2], contact: [8, 9] }, :optional, new => Watched.apply(new))
 }
 
 // Each die has one of the bins that its own sites have reported so far, or is untested if there are
@@ -88,10 +88,25 @@ test "whatever fails, the rules hold, and a merge that succeeds has lost nothing
   expect_whole_merge()
 }
 
+test "whatever fails or is faster, only the streams that lack their `end` are unfinished" {
+  write_streams()
+  Fs.files["site1"].extend("1,6,0,0,5")
+  Fs.files["site3"].extend("end\n")
+  streams: List<Path> = ["site1", "site2", "site3"]
+  plan = BinPlan { pass: [1, 2], contact: [8, 9] }
+  finished = simulate(() => run(streams, plan, :required, new => Watched.apply(new))) catch _ {
+    expect sim.had_generated_fault()
+    return
+  }
+
+  expect finished == [false, false, true]
+  expect_whole_merge()
+}
+
 test "a merge may take days" {
   write_streams()
   streams: List<Path> = ["site1", "site2", "site3"]
-  run(streams, BinPlan { pass: [1, 2], contact: [8, 9] }, new => {
+  _ = run(streams, BinPlan { pass: [1, 2], contact: [8, 9] }, :optional, new => {
     _ = tasks.sleep(24h)
     Watched.apply(new)
   })

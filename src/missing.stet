@@ -1,6 +1,19 @@
-// The results that the sites still owe.
+// What a merge lacks: the streams that are unfinished, and the results that the sites still owe.
 import ./results { Position, Site }
 import ./wafer { Wafer, arrival_order_keeps_map, differ_only_in_arrival }
+
+// Returns the names of the unfinished streams, in order. `finished` has an answer for each name.
+pub fn unfinished(names: [Text], finished: [Bool]) -> List<Text> {
+  require names.size == finished.size
+  claim result == range_list(0, names.size).filter(at => not finished[at]).map(at => names[at])
+
+  var found = List<Text>()
+  for at, name in names {
+    if not finished[at] { found.push(name) }
+  }
+
+  found
+}
 
 pub data Owed { site: Site, position: Position }
 

@@ -1,5 +1,6 @@
-// The four CSV files that a merge writes. Every cell is a number or a fixed word, so none needs
-// quoting.
+// The four CSV files that a merge writes. Only a stream's name can need quoting, since every other
+// cell is a number or a fixed word.
+import csv
 import ./conflicts { Conflict }
 import ./missing { Owed }
 import ./results { Bin, Position, Result, Site }
@@ -115,10 +116,21 @@ spec fn owed_row(owed: Owed) -> [u8] {
   "no_result,,{owed.site},{owed.position.x},{owed.position.y}\n".bytes
 }
 
-pub fn missing_csv(owed: [Owed]) -> Text {
-  claim result.bytes == "reason,stream,site,x,y\n".bytes + owed.flat_map(owed_row)
+spec fn unfinished_row(name: Text) -> [u8] {
+  "unfinished,".bytes + csv.format_cell(name, false, ',') + ",,,\n".bytes
+}
+
+pub fn missing_csv(unfinished: [Text], owed: [Owed]) -> Text {
+  claim result.bytes
+    == "reason,stream,site,x,y\n".bytes
+      + unfinished.flat_map(unfinished_row)
+      + owed.flat_map(owed_row)
 
   var text = "reason,stream,site,x,y\n"
+  for name in unfinished {
+    csv.add_exact_row(edit text, ["unfinished", name, "", "", ""], ',', :lf)
+  }
+
   for each in owed {
     text.add("no_result,,{each.site},{each.position.x},{each.position.y}\n")
   }

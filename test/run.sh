@@ -51,13 +51,31 @@ wait
 grep -q 'two: line 2: .* cut off' err
 [ ! -e cut ]
 
+# With --require-end, a site that's killed partway through a line is unfinished, and the others go
+# on. Streams are listed in the command line's order, though they stop in another, and by their
+# exact names.
+latin1=$(printf 'caf\351')
+: > "$latin1"
+timeout 30 sh -c "
+  sh -c 'printf \"$header\n2,1,1,0,1\"; kill -KILL \$\$' > two
+  printf '$header\n1,1,0,0,5\n1,2,1,0,8\nend\n' > one" 2> killed &
+code=0
+timeout 30 "$PROGRAM" --contact 8 --require-end --out died map one two "$latin1" 2> err || code=$?
+wait
+[ "$code" = 4 ]
+grep -q 'incomplete.*missing.csv' err
+printf 'reason,stream,site,x,y\nunfinished,two,,,\nunfinished,caf\351,,,\nno_result,,2,1,0\n' |
+  cmp - died/missing.csv
+printf 'x,y,bin,kind,site,touchdown\n0,0,5,hard_fail,1,1\n1,0,8,contact,1,2\n' | diff - died/map.csv
+
 # A signal in the middle of a stream saves nothing, and leaves no unfinished folder.
 expect_stop() {
   signal=$1 expected_code=$2
+  shift 2
   mkdir "$signal"
 
   # A shell starts a background job with SIGINT ignored, and nohup does the same for SIGHUP.
-  env --default-signal "$PROGRAM" --contact 8 --out "$signal/out" map one 2> err &
+  env --default-signal "$PROGRAM" "$@" --contact 8 --out "$signal/out" map one 2> err &
   merger=$!
   exec 3> one  # This waits until the merger has opened the pipe.
   printf '%s\n1,1,0,0,1\n' $header >&3
@@ -68,8 +86,12 @@ expect_stop() {
   [ "$code" = "$expected_code" ]
   grep -q interrupted err
   [ -z "$(ls -A "$signal")" ]
+  rmdir "$signal"
 }
 
 expect_stop INT 130
 expect_stop TERM 143
 expect_stop HUP 129
+
+# Nor is a stream that a signal interrupts saved as unfinished.
+expect_stop TERM 143 --require-end
