@@ -1,12 +1,7 @@
 # Notes
 
 ## Open questions about the spec
-- **Should one bad input discard the other streams?** It does, since what was lost could be a hard fail. But a pipe can't be read again, so those results are gone unless the sites keep a copy. The merger could instead save what it has, marked as incomplete.
-- **Does a lot's stream hold more than one wafer?** The spec speaks of a lot's streams, but of one wafer map. A run merges one wafer, so a lot takes a run for each. A stream with a column that the merger doesn't know, such as `wafer`, is refused, so that two wafers' dies aren't mixed. Without that column they can't be told apart, and one wafer's pass would replace another's contact failure.
-- **What makes a retest "later"?** A higher touchdown number, which all the sites are taken to share. It isn't the order of arrival, since a slow stream would then change the map.
-- **What does "set aside" do to a die whose results contradict each other?** The die still needs one bin. A hard fail wins over a pass, even over an earlier one, and the result that lost is listed beside the one that was kept.
-- **Which bins are contact failures?** The spec doesn't say, so the engineer names them, and the passing bins too. Any other bin is a hard fail.
-- **What does a count per site count?** The dies whose final bin came from that site, so that the sites add up to the map.
+None.
 
 ## Rules that must always hold
 1. At every step of the merge, each die on the map has exactly one final bin, or is untested.
@@ -21,6 +16,8 @@
 10. A line that was cut off never gives a die a bin.
 
 ## Other rules
+- All the sites share one count of touchdowns, and "later" goes by that, never by the order of arrival.
+- A stream with a column that the merger doesn't know, such as `wafer`, is refused, so that two wafers' dies aren't mixed.
 - Results with the same touchdown number are taken in the order of their sites, and then of their lines. If one site's results come in two streams, the lines can tie too, and the lower bin is then taken first.
 - A contact failure never replaces a pass, and from a site that covers the die it's never a conflict. Nor is a result that repeats the die's final bin.
 - Two different passing bins contradict each other, and so do two different hard fails.

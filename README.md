@@ -14,6 +14,10 @@ Merges the results that several probe sites stream for one wafer. It reads all t
 
 With `--require-end`, a stream that stops before a whole `end` line is unfinished, even if it stops before its header or partway through a line. Its whole rows are merged, and a line that was cut off is dropped. Without the option, a stream with no header or with a cut line is refused, and one that stops between two lines looks finished. **So without `--require-end`, a lost retest goes unnoticed,** and a bad die can keep its earlier pass.
 
+Any other damage, a failed read, or a file that changes as it's read saves nothing, not even the other streams' results. A pipe can't be read again, so **keep a copy of each pipe,** as in `tester | tee -p site1.csv > site1.pipe`.
+
+A run merges one wafer, so a lot takes a run for each. **Two wafers' streams can't be told apart:** if they're given together they're mixed, and one wafer's pass can replace the other's contact failure.
+
 ## A die's final bin
 1. If the die has a hard fail, it keeps the earliest one.
 2. Otherwise, if it has a pass, it keeps the earliest one.
@@ -30,7 +34,7 @@ map.csv has each die's final bin, and the result that it came from:
     2,0,1,pass,2,3
     3,0,,untested,,
 
-summary.csv counts the dies in each bin, for the wafer and then for each site:
+summary.csv counts the dies in each bin, for the wafer and then for each site. A site's dies are those whose final bin came from it, so the sites add up to the tested dies:
 
     site,bin,kind,dies
     all,1,pass,2
