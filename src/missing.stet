@@ -1,6 +1,6 @@
 // What a merge lacks: the streams that are unfinished, and the results that the sites still owe.
 import ./results { Position, Site }
-import ./wafer { Wafer, arrival_order_keeps_map, differ_only_in_arrival }
+import ./wafer { Wafer, differ_only_in_arrival }
 
 // Returns the names of the unfinished streams, in order. `finished` has an answer for each name.
 pub fn unfinished(names: [Text], finished: [Bool]) -> List<Text> {
@@ -47,11 +47,6 @@ pub fn owed(wafer: Wafer) -> List<Owed> {
 pub proof fn arrival_order_keeps_owed(a: Wafer, b: Wafer) {
   require differ_only_in_arrival(a, b)
   claim owed(a) == owed(b)
-
-  arrival_order_keeps_map(a, b)
-  prove every each: Owed {
-    a.is_owed(each.site, each.position) == b.is_owed(each.site, each.position)
-  }
 
   same_members_sorted(owed(a), owed(b), (one, other) => is_listed_before(a.dies.keys(), one, other))
 }
