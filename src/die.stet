@@ -44,6 +44,9 @@ pub fn Die.silent_sites(self) -> List<Site> {
 
   claim result.strictly_sorted((a, b) => a < b)
 
+  // Most dies have one site, which has reported, and they needn't pay for a Set.
+  if @sites.size == 1 and not @results.is_empty() { return [] }
+
   var silent = Set.of(@sites)
   for at, reported in @results {
     invariant every site: Site {
