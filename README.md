@@ -88,7 +88,7 @@ Most of the proofs start from the wafer map and the results once they've been re
 - No report is written after a read fails on an input that's already open. Refusing one that's missing, damaged or changed is only tested.
 
 **Missing results:**
-- A merge ends with exit code 0 or 1 only if the map has a result from every site for every die that it covers and, with `--require-end`, a whole `end` line was found in every stream that was read. That all the streams are read is only tested.
+- A merge ends with exit code 0 or 1 only if the map has a result from every site for every die that it covers and, with `--require-end`, an `end` line was found in every stream that was read. Which lines count as `end`, and that all the streams are read, are only tested.
 - A line with no newline is never given to the CSV reader, so a line that was cut off can't become a result.
 
 ## What's only tested
