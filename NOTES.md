@@ -4,6 +4,8 @@
 None.
 
 ## Rules that must always hold
+With `--lot`, rules 1 to 10 hold for each listed wafer, its results and its reports.
+
 1. At every step of the merge, each die on the map has exactly one final bin, or is untested.
 2. At every step, the summary's counts equal the map's totals.
 3. A die's final bin is one that was really reported for that die.
@@ -14,11 +16,20 @@ None.
 8. Exit code 0 or 1 means that every site reported on every die that it covers and, with `--require-end`, that every stream reached its `end`.
 9. missing.csv lists each owed result and each unfinished stream once, and nothing else, whichever site is faster.
 10. A line that was cut off never gives a die a bin.
+11. No wafer's results affect another's reports. A wafer's four reports are, byte for byte and ties included, what a run without `--lot` gives once the other wafers' rows and the `wafer` column are deleted from the streams.
+12. Every count for a lot equals the sum of its wafers' counts.
+13. No result is lost or counted for two wafers: it goes to the wafer that it names, or to strays.csv if the lot doesn't list that wafer.
+14. A lot's reports, and all of its wafers', are saved together or not at all.
 
 ## Other rules
-- All the sites share one count of touchdowns, and "later" goes by that, never by the order of arrival.
-- A stream with a column that the merger doesn't know, such as `wafer`, is refused, so that two wafers' dies aren't mixed.
+- All the sites share one count of touchdowns on a wafer, and "later" goes by that, never by the order of arrival.
+- A stream with a column that the merger doesn't know is refused, so that two wafers' dies aren't mixed. Without `--lot`, that includes `wafer`.
 - Results with the same touchdown number are taken in the order of their sites, and then of their lines. If one site's results come in two streams, the lines can tie too, and the lower bin is then taken first.
+- In a lot, the line that breaks a tie is counted without the rows of other wafers and strays, but with blank lines. A message about damage gives the line's real number.
+- A wafer's ID may be in CSV's quotes, but it can't be padded. An ID that isn't valid is damage in a stream too, and not a stray.
+- A stray is on none of the lot's wafers, so it's never a conflict, even if its site doesn't cover that place on the map.
+- Two IDs that differ only in case need a disk that tells their folders apart. On any other, the lot can't be saved.
+- The totals that standard error gives for a lot are its conflicts, its strays and the rows of its missing.csv files. An unfinished stream counts once for each wafer, as it does in yield.csv.
 - A contact failure never replaces a pass, and from a site that covers the die it's never a conflict. Nor is a result that repeats the die's final bin.
 - Two different passing bins contradict each other, and so do two different hard fails.
 - A row's `site` says whose result it is, so one stream may carry several sites. The same stream can't be given twice.
@@ -28,7 +39,7 @@ None.
 - Even with `--require-end`, a line that's over the limit is damage, whether or not it was cut off. So is a cut line after `end`, even a lone CR, and so is an `end` before the header. A line of spaces isn't blank.
 - A stream is read until it closes, even after its `end`, since damage could follow.
 - A stream's name in missing.csv has the bytes that it was given in, with CSV's quotes if it needs them.
-- The map or a stream has changed if its size or modification time differs at the end of its read, even if it has only grown. Renaming or removing it isn't a change. An edit that keeps both the size and the time goes unnoticed.
+- The map, the lot's list or a stream has changed if its size or modification time differs at the end of its read, even if it has only grown. Renaming or removing it isn't a change. An edit that keeps both the size and the time goes unnoticed.
 - A stream has no time limit, and a silent one holds up no other.
 - map.csv follows the input map's order, and conflicts.csv is in the order of touchdowns. Conflicts that tie in touchdown, site, line and bin are in the order of y, and then of x.
 - The summary leaves out empty bins, but has a total for every site on the map. Its sites and bins are in numerical order.
