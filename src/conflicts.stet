@@ -39,9 +39,9 @@ spec fn is_listed_before(first: Conflict, second: Conflict) -> Bool {
 // history, since a result that's kept for now may be set aside by one that's still to arrive.
 pub fn list(wafer: Wafer) -> List<Conflict> {
   // Every result from outside its site's footprint is listed.
-  claim every stray in wafer.strays {
+  claim every each in wafer.misplaced {
     any conflict in result {
-      conflict.set_aside == stray and conflict.reason is not :contradiction
+      conflict.set_aside == each and conflict.reason is not :contradiction
     }
   }
 
@@ -58,8 +58,8 @@ pub fn list(wafer: Wafer) -> List<Conflict> {
   claim every conflict: Conflict { result.count_of(conflict) == times_due(wafer, conflict) }
   claim result.sorted(is_listed_before)
 
-  var conflicts = wafer.strays.map(stray => stray_conflict(wafer, stray))
-  proof strays_are_counted(wafer, wafer.strays)
+  var conflicts = wafer.misplaced.map(each => misplaced_conflict(wafer, each))
+  proof misplaced_are_counted(wafer, wafer.misplaced)
   for _, die in wafer.dies {
     invariant every conflict: Conflict {
       is_left = conflict.reason is :contradiction and _rest.has(conflict.set_aside.position)
@@ -86,18 +86,18 @@ pub proof fn arrival_order_keeps_list(a: Wafer, b: Wafer) {
   permutation_sorted(list(a), list(b), is_listed_before)
 }
 
-proof fn strays_are_counted(wafer: Wafer, strays: [Result]) {
+proof fn misplaced_are_counted(wafer: Wafer, misplaced: [Result]) {
   claim every conflict: Conflict {
-    is_made = stray_conflict(wafer, conflict.set_aside) == conflict
-    strays.map(stray => stray_conflict(wafer, stray)).count_of(conflict)
-      == if is_made { strays.count_of(conflict.set_aside) } else { 0 }
+    is_made = misplaced_conflict(wafer, conflict.set_aside) == conflict
+    misplaced.map(each => misplaced_conflict(wafer, each)).count_of(conflict)
+      == if is_made { misplaced.count_of(conflict.set_aside) } else { 0 }
   }
 }
 
-fn stray_conflict(wafer: Wafer, stray: Result) -> Conflict {
-  match wafer.dies.get(stray.position) {
-    some(die) => Conflict { reason: :outside_footprint, set_aside: stray, kept: die.kept }
-    none => Conflict { reason: :not_on_map, set_aside: stray, kept: none }
+fn misplaced_conflict(wafer: Wafer, misplaced: Result) -> Conflict {
+  match wafer.dies.get(misplaced.position) {
+    some(die) => Conflict { reason: :outside_footprint, set_aside: misplaced, kept: die.kept }
+    none => Conflict { reason: :not_on_map, set_aside: misplaced, kept: none }
   }
 }
 

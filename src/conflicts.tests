@@ -19,7 +19,7 @@ test "two different passing bins contradict each other" {
     == [Conflict { reason: :contradiction, set_aside: second, kept: first }]
 }
 
-test "a stray is listed even if it agrees or is a contact failure, in the order of touchdowns" {
+test "a misplaced result is listed even if it agrees or is a contact failure, by touchdown" {
   good = result(1, 4, 0, 1)
   agreeing = result(2, 1, 0, 1)
   uncovered = result(1, 2, 3, 8)

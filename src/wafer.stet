@@ -12,7 +12,7 @@ pub type Wafer {
   counts: Map<Group, Int> = Map(),
 
   // The results from a site whose footprint doesn't cover the die.
-  pub readonly strays: List<Result> = [],
+  pub readonly misplaced: List<Result> = [],
 
   // Every result that has been applied, in the order of arrival.
   pub readonly arrived: ProofOnly<List<Result>> = proof_only([]),
@@ -27,13 +27,13 @@ pub type Wafer {
     every each in die.results { each.position == position }
   }
 
-  // No result is lost, repeated or made up: each is with its die, or else with the strays.
+  // No result is lost, repeated or made up: each is with its die, or else with the misplaced ones.
   claim every position, die in @dies {
     die.results == @arrived.filter(each => each.position == position and die.sites.has(each.site))
   }
 
   claim every each: Result {
-    @strays.count_of(each) == if is_covered(@dies, each) { 0 } else { @arrived.count_of(each) }
+    @misplaced.count_of(each) == if is_covered(@dies, each) { 0 } else { @arrived.count_of(each) }
   }
 
 // Whether a result's die is on the map, and in the footprint of its site.
@@ -64,7 +64,7 @@ pub spec fn Wafer.total(self, group: Group) -> Int {
 
 // Returns an untested wafer. `footprints` has the sites that cover each die.
 pub fn Wafer.new(footprints: Map<Position, List<Site>>) -> Wafer {
-  claim result.strays.is_empty() and result.arrived.size == 0
+  claim result.misplaced.is_empty() and result.arrived.size == 0
   claim result.dies.keys() == footprints.keys()
   claim every position: Position {
     result.dies.get(position) == footprints.get(position).map(sites => Die.untested(sites))
@@ -140,12 +140,12 @@ pub fn Wafer.apply(edit self, new: Result) {
 
   // A result from outside its site's footprint is set aside, and changes nothing else.
   claim if not is_covered(old @dies, new) {
-    identical(self, Wafer { ..old self, strays: old @strays + [new], arrived: @arrived })
+    identical(self, Wafer { ..old self, misplaced: old @misplaced + [new], arrived: @arrived })
   }
 
   // Any other result is added to its die's, and no other die changes.
   claim if is_covered(old @dies, new) {
-    @strays == old @strays
+    @misplaced == old @misplaced
       and @dies[new.position].results == (old @dies)[new.position].results + [new]
       and @dies[new.position].sites == (old @dies)[new.position].sites
   }
@@ -160,7 +160,7 @@ pub fn Wafer.apply(edit self, new: Result) {
     die.record(new)
     adjust(edit @counts, die.kept, 1)
   } else {
-    @strays.push(new)
+    @misplaced.push(new)
   }
 }
 

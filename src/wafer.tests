@@ -18,7 +18,9 @@ test "a retest by a neighboring site moves the die to that site's and that bin's
 
 test "a result for another site's die, an uncovered die or no die is only set aside" {
   before = wafer_after([result(1, 1, 0, 1)])
-  stray = result(2, 2, each(0, 3, 4), 5)
-  after = wafer_after([result(1, 1, 0, 1), stray])
-  expect after.dies == before.dies and after.counts == before.counts and after.strays == [stray]
+  misplaced = result(2, 2, each(0, 3, 4), 5)
+  after = wafer_after([result(1, 1, 0, 1), misplaced])
+  expect after.dies == before.dies
+    and after.counts == before.counts
+    and after.misplaced == [misplaced]
 }
