@@ -1,8 +1,8 @@
-// Reads the wafer map and the sites' streams, which are both CSV.
+// Reads the wafer map, the list of a lot's wafers and the sites' streams, which are all CSV.
 import csv
 import io
 import streams
-import ./results { Bin, BinNumber, Position, Result, Site, Touchdown }
+import ./results { Bin, BinNumber, Position, Result, Site, Touchdown, WaferId }
 import ./wafer { Wafer }
 
 // What's wrong with an input, as a message for the user that names the file.
@@ -29,6 +29,9 @@ pub fn BinPlan.bin(self, number: BinNumber) -> Bin {
 data MapRow { x: Int, y: Int, site: Site? }
 MapRow is csv.Csv
 
+data LotRow { wafer: WaferId }
+LotRow is csv.Csv
+
 data StreamRow { site: Site, touchdown: Touchdown, x: Int, y: Int, bin: BinNumber }
 StreamRow is csv.Csv
 
@@ -44,6 +47,24 @@ pub fn read_map(path: Path) -> Wafer fails BadInput {
   })
 
   Wafer.new(footprints)
+}
+
+// Returns a lot's wafers, in the order in which they're listed.
+pub fn read_lot(path: Path) -> List<WaferId> fails BadInput {
+  var ids = Set<WaferId>()
+  _ = each_row<LotRow, BadInput>(path, :not_allowed, (row, line) => {
+    if ids.has(row.wafer) {
+      fail BadInput { message: "{path.text()}: line {line}: wafer {row.wafer} is listed twice" }
+    }
+
+    ids.add(row.wafer)
+  })
+
+  if ids.is_empty() {
+    fail BadInput { message: "{path.text()}: it lists no wafers" }
+  }
+
+  ids.keys()
 }
 
 // Passes each of a stream's results to `handle` as soon as its line has arrived. Returns false if

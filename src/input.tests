@@ -37,6 +37,53 @@ test "a map needs its site column" {
   }
 }
 
+fn lot_of(text: Str) -> List<WaferId> {
+  Fs.files["lot"] = copy text.bytes
+  read_lot("lot")
+}
+
+fn lot_complaint(text: Str) -> Text {
+  _ = lot_of(text) catch e { return e.message }
+  "none"
+}
+
+const bad_id = "wafer: has to be 1 to 32 ASCII letters, digits, - or _, other than all and end"
+
+test "a lot keeps its wafers in order, and compares their IDs exactly" {
+  ids = ["W2", "w2", "7", "07", "-", "_", "ALL", "End", "azAZ09-_".repeat(4)]
+  expect lot_of("wafer\n{ids.join("\n")}\n").join(" ") == ids.join(" ")
+}
+
+test "a lot may have a byte-order mark, CR LF, quotes and blank lines" {
+  expect lot_of("\u{feff}wafer\r\n\r\n\"W2\"\r\nW1\r\n\n") == ["W2", "W1"]
+}
+
+test "a lot with an ID that isn't valid is refused, with its line" {
+  id = each("all", "end", "../W1", ".", " W1", "W1 ", " ", "\"\"", "\u{e9}", "1".repeat(33))
+  expect lot_complaint("wafer\nW2\n{id}\n") == "lot: line 3: {bad_id}"
+}
+
+test "an ID has no ASCII characters but letters, digits, - and _" {
+  allowed = "abcdefghijklmnopqrstuvwxyzABCDEFGHIJKLMNOPQRSTUVWXYZ0123456789-_"
+  byte = u8(each(0..128))
+  expect (lot_complaint("wafer\n\"W{Char(byte)}1\"\n") == "none") == allowed.bytes.has(byte)
+}
+
+test "a lot needs at least one wafer, and none twice" {
+  expect lot_complaint("wafer\n\n") == "lot: it lists no wafers"
+  expect lot_complaint("wafer\nW2\nW1\n\"W2\"\n") == "lot: line 4: wafer W2 is listed twice"
+}
+
+test "a lot is read as strictly as a map" {
+  expect lot_complaint("") == "lot: it ended before its header"
+  expect lot_complaint(each("W1\nW2\n", "wafer,slot\nW1,1\n"))
+    == "lot: line 1: the header has to be wafer, in any order"
+  expect lot_complaint("wafer\nW1,W2\n")
+    == "lot: line 2: a row has a different number of cells than the header"
+  expect lot_complaint("wafer\nW1")
+    == "lot: line 2: it doesn't end with a newline, so it may have been cut off"
+}
+
 test "a stream's bins get their kinds from the plan" {
   expect results_of("{header}1,1,0,0,8\n1,2,0,0,2\n1,3,-4,0,5\n")
     == [result(1, 1, 0, 8, line: 2), result(1, 2, 0, 2, line: 3), result(1, 3, -4, 5, line: 4)]

@@ -4,6 +4,17 @@ pub type Site = Int where it >= 0, "can't be negative"
 pub type Touchdown = Int where it >= 0, "can't be negative"
 pub type BinNumber = Int where it >= 0, "can't be negative"
 
+// An ID names a folder, and needs no quotes in a report, where `all` stands for the whole lot.
+pub type WaferId = Text
+  where is_wafer_id(it), "has to be 1 to 32 ASCII letters, digits, - or _, other than all and end"
+
+fn is_wafer_id(text: Str) -> Bool {
+  1 <= text.size <= 32
+    and text.bytes.all(byte => byte is 'a'..='z' | 'A'..='Z' | '0'..='9' | '-' | '_')
+    and text != "all"
+    and text != "end"
+}
+
 // Where a die is on the wafer.
 pub data Position { x: Int, y: Int }
 
