@@ -35,6 +35,23 @@ LotRow is csv.Csv
 data StreamRow { site: Site, touchdown: Touchdown, x: Int, y: Int, bin: BinNumber }
 StreamRow is csv.Csv
 
+data LotStreamRow {
+  wafer: WaferId,
+  site: Site,
+  touchdown: Touchdown,
+  x: Int,
+  y: Int,
+  bin: BinNumber,
+}
+
+LotStreamRow is csv.Csv
+
+// What a stream carries. Only one for a whole lot has a `wafer` column.
+pub type Scope = one_wafer | whole_lot
+
+// A result from a stream, and its wafer if the stream is for a whole lot.
+pub data Arrival { wafer: WaferId?, result: Result }
+
 // Whether an input has a last row, `end`, to show that its writer didn't die.
 pub type EndRow = not_allowed | optional | required
 
@@ -73,21 +90,52 @@ pub fn read_stream<E>(
   path: Path,
   plan: BinPlan,
   end_row: EndRow,
-  handle: fn(Result) fails E,
+  scope: Scope,
+  handle: fn(take Arrival) fails E,
 ) -> Bool fails E | BadInput {
   // A stream is unfinished exactly if its `end` is required, and no whole one was found.
   claim if succeeds { result == (end_row is not :required or is_end returned true) }
 
-  each_row<StreamRow, E>(path, end_row, (row, line) => {
-    position = Position { x: row.x, y: row.y }
-    handle(Result {
-      site: row.site,
-      touchdown: row.touchdown,
-      line,
-      position,
-      bin: plan.bin(row.bin),
+  if scope is :one_wafer {
+    return each_row<StreamRow, E>(path, end_row, (row, line) => {
+      handle(Arrival { wafer: none, result: row.result(plan, line) })
     })
+  }
+
+  var counter = RowCounter {}
+  each_row<LotStreamRow, E>(path, end_row, (row, line) => {
+    LotStreamRow { wafer, site, touchdown, x, y, bin } = row
+    own_line = line - counter.add(wafer)
+    own_row = StreamRow { site, touchdown, x, y, bin }
+    handle(Arrival { wafer, result: own_row.result(plan, own_line) })
   })
+}
+
+fn StreamRow.result(self, plan: BinPlan, line: Int) -> Result {
+  position = Position { x: @x, y: @y }
+  Result { site: @site, touchdown: @touchdown, line, position, bin: plan.bin(@bin) }
+}
+
+// Counts a stream's rows by wafer. Lines break ties, so a result's line has to leave out the other
+// wafers' rows, or they could decide which bin its die keeps.
+type RowCounter {
+  total: Int = 0,
+  by_wafer: Map<WaferId, Int> = Map(),
+  added: ProofOnly<List<WaferId>> = proof_only([]),
+}
+  claim @total == @added.size
+  claim every wafer: WaferId { (@by_wafer.get(wafer) else 0) == @added.count_of(wafer) }
+
+// Counts a row, and returns how many of those before it were for other wafers.
+fn RowCounter.add(edit self, wafer: WaferId) -> Int {
+  claim @added == old @added + [wafer]
+  claim result == (old @added).count(earlier => earlier != wafer)
+
+  @added = proof_only(@added + [wafer])
+  @total += 1
+  edit own = @by_wafer.get_or_insert(wafer, 0)
+  own += 1
+  @total - own
 }
 
 // Calls `handle` with each row of a file or a pipe, and the number of its line. Returns false if

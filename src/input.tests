@@ -15,8 +15,8 @@ fn map_of(text: Str) -> Wafer {
 fn read_all(contents: [u8], end_row: EndRow) -> (List<Result>, Bool) {
   Fs.files["s"] = copy contents
   var found = List<Result>()
-  is_finished =
-    read_stream("s", BinPlan { pass: [1, 2], contact: [8, 9] }, end_row, each => found.push(each))
+  plan = BinPlan { pass: [1, 2], contact: [8, 9] }
+  is_finished = read_stream("s", plan, end_row, :one_wafer, each => found.push(each.result))
   (found, is_finished)
 }
 
@@ -119,9 +119,40 @@ test "a stream that was cut off is refused" {
     == "s: line 2: it doesn't end with a newline, so it may have been cut off"
 }
 
-test "a stream with a wafer column is refused" {
+test "a stream for one wafer is refused if it has a wafer column" {
   expect complaint("wafer,{header}")
     == "s: line 1: the header has to be site,touchdown,x,y,bin, in any order"
+}
+
+fn lot_arrivals(text: Str) -> List<Arrival> {
+  Fs.files["s"] = copy text.bytes
+  var found = List<Arrival>()
+  plan = BinPlan { pass: [1, 2], contact: [8, 9] }
+  _ = read_stream("s", plan, :optional, :whole_lot, each => found.push(each))
+  found
+}
+
+test "a line in a lot's stream counts blank lines, but not other wafers' rows" {
+  rows = "1,1,0,0,8,07\n2,1,3,0,5,7\n\n1,2,0,0,2,07\n2,4,1,0,1,7\n"
+  expect lot_arrivals("site,touchdown,x,y,bin,wafer\n{rows}end\n") == [
+    Arrival { wafer: "07", result: result(1, 1, 0, 8, line: 2) },
+    Arrival { wafer: "7", result: result(2, 1, 3, 5, line: 2) },
+    Arrival { wafer: "07", result: result(1, 2, 0, 2, line: 4) },
+    Arrival { wafer: "7", result: result(2, 4, 1, 1, line: 4) },
+  ]
+}
+
+test "a lot's stream needs its wafer column" {
+  expect lot_arrivals(header) fails BadInput {
+    message: "s: line 1: the header has to be wafer,site,touchdown,x,y,bin, in any order",
+  }
+}
+
+test "an ID that isn't valid is refused with its real line" {
+  id = each("", "all", "end", "../W1", " W1", "1".repeat(33))
+  expect lot_arrivals("wafer,{header}W1,1,1,0,0,1\n{id},1,1,0,0,1\n") fails BadInput {
+    message: "s: line 3: {bad_id}",
+  }
 }
 
 test "a damaged row is refused, with its line" {
@@ -185,6 +216,7 @@ test "a file that changes as it's read is refused, however it ends" {
     "s",
     plan,
     :required,
+    :one_wafer,
     _ => Fs.write_file("s", copy Fs.files["s"]),
   ) fails BadInput { message: "s: it changed while it was being read" }
 }
@@ -194,7 +226,7 @@ test "a read that fails partway isn't taken for the end of the stream" {
   plan = BinPlan { pass: [1], contact: [8] }
 
   // The file shrinks once its first result is in, so the next read fails.
-  expect read_stream("s", plan, each(:optional, :required), _ => {
+  expect read_stream("s", plan, each(:optional, :required), :one_wafer, _ => {
     Fs.files["s"] = []
   }) fails BadInput { message: "s: it's busy" }
 }
@@ -204,8 +236,10 @@ test "a stream that's overwritten while it's read is refused" {
   plan = BinPlan { pass: [1], contact: [8] }
 
   // The die fails in both versions, but not in the start of one with the end of the other.
-  expect read_stream("s", plan, each(:optional, :required), arrived => if arrived.line == 2 {
-    Fs.write_file("s", concat([header, "1,2,0,0,5\n", "1,1,0,0,1\n".repeat(1000)]))
+  expect read_stream("s", plan, each(:optional, :required), :one_wafer, arrived => {
+    if arrived.result.line == 2 {
+      Fs.write_file("s", concat([header, "1,2,0,0,5\n", "1,1,0,0,1\n".repeat(1000)]))
+    }
   }) fails BadInput { message: "s: it changed while it was being read" }
 }
 

@@ -77,7 +77,7 @@ fn merge_and_save(options: Options) -> Outcome {
   tree_options = system.TreeOptions { max_total_bytes: system.no_limit, mode: 0o666 }
   file_trees.save_tree_with(options.out.path(), tree_options, tree => {
     paths = options.streams.map(stream => stream.path())
-    finished = merge.run(paths, plan, end_row, new => wafer.apply(new))
+    finished = merge.run(paths, plan, end_row, :one_wafer, new => wafer.apply(new.result))
 
     found = conflicts.list(wafer)
     owed = missing.owed(wafer)
@@ -114,7 +114,7 @@ fn run(options: Options) -> u8 {
 
   // It also means that no stream was unfinished.
   claim if result <= 1 {
-    every input.read_stream(_, _, end_row, _) returned is_finished {
+    every input.read_stream(_, _, end_row, _, _) returned is_finished {
       is_finished and (end_row is :required) == options.require_end
     }
   }

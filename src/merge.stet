@@ -2,21 +2,26 @@
 import io
 import tasks
 import server/mailbox
-import ./input { BinPlan, EndRow }
-import ./results { Result }
+import ./input { Arrival, BinPlan, EndRow, Scope }
 
-shared port Arrivals = mailbox.Mailbox<Result, ()>
+shared port Arrivals = mailbox.Mailbox<Arrival, ()>
 
 // Calls `apply` with each result in the order of arrival, one at a time, and returns when every
 // stream has ended. Each stream has a task of its own, so a silent site holds up no other. If one
 // can't be read, the rest are canceled and this fails. The result says of each stream whether it's
 // finished.
-pub fn run(streams: [Path], plan: BinPlan, end_row: EndRow, apply: fn(Result)) -> List<Bool> {
+pub fn run(
+  streams: [Path],
+  plan: BinPlan,
+  end_row: EndRow,
+  scope: Scope,
+  apply: fn(Arrival),
+) -> List<Bool> {
   claim if succeeds { io.Reader.next never failed }
 
   // An unfinished stream isn't passed off as finished.
   claim if succeeds {
-    every input.read_stream(_, _, asked, _) returned is_finished {
+    every input.read_stream(_, _, asked, _, _) returned is_finished {
       asked == end_row and (is_finished or result.has(false))
     }
   }
@@ -25,7 +30,7 @@ pub fn run(streams: [Path], plan: BinPlan, end_row: EndRow, apply: fn(Result)) -
     (_, finished) = tasks.all(
       () => mailbox.serve(Arrivals, arrived => apply(arrived)),
       () => {
-        answers = tasks.map(streams, stream => forward(stream, plan, end_row))
+        answers = tasks.map(streams, stream => forward(stream, plan, end_row, scope))
         Arrivals.close()
         answers
       },
@@ -35,6 +40,6 @@ pub fn run(streams: [Path], plan: BinPlan, end_row: EndRow, apply: fn(Result)) -
   }
 }
 
-fn forward(stream: Path, plan: BinPlan, end_row: EndRow) -> Bool {
-  input.read_stream(stream, plan, end_row, arrived => mailbox.call(Arrivals, arrived))
+fn forward(stream: Path, plan: BinPlan, end_row: EndRow, scope: Scope) -> Bool {
+  input.read_stream(stream, plan, end_row, scope, arrived => mailbox.call(Arrivals, arrived))
 }

@@ -3,6 +3,7 @@ import sim
 import system { FakeDisk }
 import ./conflicts
 import ./input { BadInput }
+import ./results { Result }
 import ./samples { at, bin, result, wafer_after }
 import ./wafer { Wafer }
 
@@ -36,7 +37,13 @@ fn write_streams() {
 
 fn merge_streams() {
   streams: List<Path> = ["site1", "site2", "site3"]
-  _ = run(streams, BinPlan { pass: [1, 2], contact: [8, 9] }, :optional, new => Watched.apply(new))
+  _ = run(
+    streams,
+    BinPlan { pass: [1, 2], contact: [8, 9] },
+    :optional,
+    :one_wafer,
+    new => Watched.apply(new.result),
+  )
 }
 
 // Each die has one of the bins that its own sites have reported so far, or is untested if there are
@@ -94,7 +101,9 @@ test "whatever fails or is faster, only the streams that lack their `end` are un
   Fs.files["site3"].extend("end\n")
   streams: List<Path> = ["site1", "site2", "site3"]
   plan = BinPlan { pass: [1, 2], contact: [8, 9] }
-  finished = simulate(() => run(streams, plan, :required, new => Watched.apply(new))) catch _ {
+  finished = simulate(
+    () => run(streams, plan, :required, :one_wafer, new => Watched.apply(new.result))
+  ) catch _ {
     expect sim.had_generated_fault()
     return
   }
@@ -106,9 +115,9 @@ test "whatever fails or is faster, only the streams that lack their `end` are un
 test "a merge may take days" {
   write_streams()
   streams: List<Path> = ["site1", "site2", "site3"]
-  _ = run(streams, BinPlan { pass: [1, 2], contact: [8, 9] }, :optional, new => {
+  _ = run(streams, BinPlan { pass: [1, 2], contact: [8, 9] }, :optional, :one_wafer, new => {
     _ = tasks.sleep(24h)
-    Watched.apply(new)
+    Watched.apply(new.result)
   })
 
   expect_whole_merge()

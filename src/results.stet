@@ -28,7 +28,7 @@ pub table Kind | weight: Int {
 
 pub data Bin { number: BinNumber, kind: Kind }
 
-// One test of one die. `line` is its line in the site's stream.
+// One test of one die. `line` is its line in the site's stream, without any other wafer's rows.
 pub data Result { site: Site, touchdown: Touchdown, line: Int, position: Position, bin: Bin }
 
 // Orders results by when they were measured. The fields after the touchdown only break ties, so
