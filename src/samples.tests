@@ -1,5 +1,6 @@
-// Results and a wafer for the tests to share.
-import ./results { Bin, BinNumber, Position, Result, Site, Touchdown }
+// Results, a wafer and a lot for the tests to share.
+import ./lot { Lot }
+import ./results { Bin, BinNumber, Position, Result, Site, Touchdown, WaferId }
 import ./wafer { Wafer }
 
 // In the tests, bins 1 and 2 pass, 8 and 9 are contact failures, and the rest are hard fails.
@@ -35,4 +36,11 @@ pub fn wafer_after(reported: [Result]) -> Wafer {
   var wafer = Wafer.new(Map.of_pairs(footprints))
   for each in reported { wafer.apply(each) }
   wafer
+}
+
+// The lot's wafers are W2 and W1, in that order.
+pub fn lot_after(reported: [(WaferId, Result)]) -> Lot {
+  var lot = Lot.new(["W2", "W1"], wafer_after([]))
+  for (id, each) in reported { lot.apply(id, each) }
+  lot
 }
