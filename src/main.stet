@@ -7,11 +7,14 @@ import sockets
 import system
 import tasks
 import ./conflicts
-import ./input { BadInput, BinPlan, EndRow }
+import ./input { Arrival, BadInput, BinPlan, EndRow, Scope }
+import ./lot { Lot }
+import ./lot_report
 import ./merge
 import ./missing
 import ./report
 import ./results { BinNumber }
+import ./wafer { Wafer }
 
 // Merges the results that several probe sites stream for one wafer into one final bin for each die.
 // A bin that is neither --pass nor --contact is a hard fail.
@@ -26,6 +29,7 @@ data Options {
   contact: Bins,                // a bin that means a contact failure
   pass: List<BinNumber> = [1],  // a bin that means a good die, by default 1
   require_end: Bool,            // list a stream as unfinished if it stops before its `end` line
+  lot: cli.File?,               // CSV with the one column wafer, which lists a lot's wafers
 } where not pass.any(bin => contact.has(bin)), "a bin can't be both --pass and --contact"
 
 type Streams = List<cli.File> where it.size > 0
@@ -36,7 +40,8 @@ Options is cli.Cli {
   streams as "STREAM",
   out as "-o --out FOLDER",
   contact as "--contact BIN",
-  pass as "--pass BIN"
+  pass as "--pass BIN",
+  lot as "--lot FILE"
 }
 
 // Two readers of one pipe would each get a part of its lines.
@@ -59,9 +64,9 @@ fn check_distinct(streams: [cli.File]) fails BadInput {
 }
 
 // What the user has to be told about the reports that were saved.
-data Outcome { conflict_count: Int = 0, is_complete: Bool = false }
+data Outcome { conflict_count: Int = 0, missing_count: Int = 0, stray_count: Int = 0 }
 
-// The folder appears with all four files or not at all.
+// The folder appears with all its files or not at all.
 fn merge_and_save(options: Options) -> Outcome {
   // No report is written after a read has failed, since what it missed could be a hard fail.
   claim before file_trees.TreeWriter.add_file {
@@ -69,31 +74,72 @@ fn merge_and_save(options: Options) -> Outcome {
   }
 
   check_distinct(options.streams)
-  plan = BinPlan { pass: options.pass, contact: options.contact }
-  end_row: EndRow = if options.require_end { :required } else { :optional }
   var wafer = input.read_map(options.map.path()), outcome = Outcome {}
+  ids = options.lot.map(file => input.read_lot(file.path()))
 
   // A pipe can't be read again, so the folder is claimed before the streams are touched.
-  tree_options = system.TreeOptions { max_total_bytes: system.no_limit, mode: 0o666 }
+  tree_options = system.TreeOptions {
+    max_total_bytes: system.no_limit,
+    max_entries: system.no_limit,
+    mode: 0o666,
+  }
+
   file_trees.save_tree_with(options.out.path(), tree_options, tree => {
-    paths = options.streams.map(stream => stream.path())
-    finished = merge.run(paths, plan, end_row, :one_wafer, new => wafer.apply(new.result))
+    if ids is some(listed) {
+      var lot = Lot.new(listed, wafer)
+      unfinished = merge_streams(options, :whole_lot, new => {
+        lot.apply(new.wafer else panic("a lot's results name their wafers"), new.result)
+      })
 
-    found = conflicts.list(wafer)
-    owed = missing.owed(wafer)
-    unfinished = missing.unfinished(options.streams.map(stream => copy stream.text()), finished)
-    is_complete = owed.is_empty() and unfinished.is_empty()
-    outcome = Outcome { conflict_count: found.size, is_complete }
-    tree.add_file("map.csv", add => add(report.map_csv(wafer)))
-    tree.add_file("summary.csv", add => add(report.summary_csv(wafer)))
-    tree.add_file("conflicts.csv", add => add(report.conflicts_csv(found)))
-
-    // A stream's name keeps the bytes that it was given in, even if they aren't UTF-8.
-    tree.add_file("missing.csv", add => {
-      add(system.raw_name_bytes(report.missing_csv(unfinished, owed)))
-    })
+      outcome = save_lot(edit tree, lot, unfinished)
+    } else {
+      unfinished = merge_streams(options, :one_wafer, new => wafer.apply(new.result))
+      outcome = save_wafer(edit tree, "", wafer, unfinished)
+    }
   })
 
+  outcome
+}
+
+// Calls `apply` with every result, and returns the names of the streams that are unfinished.
+fn merge_streams(options: Options, scope: Scope, apply: fn(Arrival)) -> List<Text> {
+  plan = BinPlan { pass: options.pass, contact: options.contact }
+  end_row: EndRow = if options.require_end { :required } else { :optional }
+  finished = merge.run(options.streams.map(stream => stream.path()), plan, end_row, scope, apply)
+  missing.unfinished(options.streams.map(stream => copy stream.text()), finished)
+}
+
+// Adds a wafer's four reports, with `prefix` before each name.
+fn save_wafer(
+  edit tree: file_trees.TreeWriter,
+  prefix: Str,
+  wafer: Wafer,
+  unfinished: [Text],
+) -> Outcome {
+  found = conflicts.list(wafer)
+  owed = missing.owed(wafer)
+  tree.add_file("{prefix}map.csv", add => add(report.map_csv(wafer)))
+  tree.add_file("{prefix}summary.csv", add => add(report.summary_csv(wafer)))
+  tree.add_file("{prefix}conflicts.csv", add => add(report.conflicts_csv(found)))
+
+  // A stream's name keeps the bytes that it was given in, even if they aren't UTF-8.
+  tree.add_file("{prefix}missing.csv", add => {
+    add(system.raw_name_bytes(report.missing_csv(unfinished, owed)))
+  })
+
+  Outcome { conflict_count: found.size, missing_count: unfinished.size + owed.size }
+}
+
+// Adds each wafer's reports, and those on the whole lot.
+fn save_lot(edit tree: file_trees.TreeWriter, lot: Lot, unfinished: [Text]) -> Outcome {
+  var outcome = Outcome { stray_count: lot.strays.size }
+  for id, wafer in lot.wafers {
+    saved = save_wafer(edit tree, "wafers/{id}/", wafer, unfinished)
+    outcome.conflict_count += saved.conflict_count
+    outcome.missing_count += saved.missing_count
+  }
+
+  tree.add_file("strays.csv", add => add(lot_report.strays_csv(lot.strays)))
   outcome
 }
 
@@ -119,7 +165,7 @@ fn run(options: Options) -> u8 {
     }
   }
 
-  Outcome { conflict_count, is_complete } = merge_and_save(options) catch e {
+  Outcome { conflict_count, missing_count, stray_count } = merge_and_save(options) catch e {
     if tasks.is_canceled() { return complain(3, "interrupted") }
     return match e {
       BadInput(bad) => complain(2, bad.message)
@@ -127,13 +173,19 @@ fn run(options: Options) -> u8 {
     }
   }
 
+  is_lot = options.lot is not none
   var exit_code: u8 = 0
   if conflict_count > 0 {
     counted = conflict_count.with_noun("conflict", "conflicts")
-    exit_code = complain(1, "{counted}, listed in conflicts.csv")
+    place = if is_lot { "wafers/*/conflicts.csv" } else { "conflicts.csv" }
+    exit_code = complain(1, "{counted}, listed in {place}")
   }
 
-  if not is_complete {
+  if stray_count > 0 {
+    exit_code = complain(1, "{stray_count.with_noun("stray", "strays")}, listed in strays.csv")
+  }
+
+  if missing_count > 0 {
     exit_code = complain(4, "the merge is incomplete, and missing.csv lists what it lacks")
   }
 

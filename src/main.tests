@@ -26,7 +26,7 @@ fn rows(name: Str) -> List<Text> {
 fn expect_refusal(arguments: Str, exit_code: Int, message: Str) {
   expect run_command(arguments)
     == CommandResult { exit_code, stderr: "touchdown-merge: {message}\n" }
-  expect read_file("out/map.csv") is none
+  expect read_file("out/map.csv") is none and read_file("out/wafers/W2/map.csv") is none
 }
 
 test "a merge with no conflicts saves its reports and exits with 0" with scenarios {
@@ -508,4 +508,132 @@ test "they match it wherever a writer dies" (
 
     expect_model_merge("--require-end", map, arrived, unfinished)
   })
+}
+
+const lot_header = "wafer,{header}"
+const lot_command = "--lot lot {command}"
+const lot_rows_a = "W1,1,1,0,0,8\nW1,1,2,1,0,1\nW1,1,3,0,0,1\nW2,1,1,0,0,5\nW2,1,2,1,0,8\n"
+const lot_rows_b = "W2,2,1,2,0,1\nW1,2,1,2,0,1\n"
+
+// Runs a test's commands on a lot of two wafers, which has no conflict, stray or missing result.
+fn with_lot(scene: fn()) {
+  with_tool(() => {
+    write_file("lot", "wafer\nW2\nW1\n")
+    write_file("map", "x,y,site\n0,0,1\n1,0,1\n2,0,2\n3,0,\n")
+    write_file("a", "{lot_header}{lot_rows_a}end\n")
+    write_file("b", "{lot_header}{lot_rows_b}end\n")
+    scene()
+  })
+}
+
+fn expect_reports_of_plain_lot() {
+  expect rows("wafers/W2/map")
+    == ["0,0,5,hard_fail,1,1", "1,0,8,contact,1,2", "2,0,1,pass,2,1", "3,0,,untested,,"]
+  expect rows("wafers/W1/map")
+    == ["0,0,1,pass,1,3", "1,0,1,pass,1,2", "2,0,1,pass,2,1", "3,0,,untested,,"]
+  for id in ["W1", "W2"] {
+    expect rows("wafers/{id}/summary").has("all,,total,4")
+    expect rows("wafers/{id}/conflicts").is_empty() and rows("wafers/{id}/missing").is_empty()
+  }
+}
+
+test "each of a lot's wafers gets its own reports" with scenarios {
+  with_lot(() => {
+    expect run_command("--require-end {lot_command}") == CommandResult {}
+    expect_reports_of_plain_lot()
+    expect read_file("out/strays.csv") == "wafer,touchdown,site,x,y,bin\n"
+    expect read_file("out/map.csv") is none
+  })
+}
+
+test "a listed wafer with no results owes them all" with scenarios {
+  with_lot(() => {
+    write_file("lot", "wafer\nW2\nW1\nW3\n")
+    expect run_command(lot_command) == CommandResult { exit_code: 4, stderr: incomplete }
+    expect rows("wafers/W3/missing") == ["no_result,,1,0,0", "no_result,,1,1,0", "no_result,,2,2,0"]
+  })
+}
+
+test "a result for a wafer that isn't listed is a stray, and is in no other report" with scenarios {
+  with_lot(() => {
+    write_file("b", "{lot_header}{lot_rows_b}w1,2,4,2,0,5\nend\n")
+    expect run_command(lot_command)
+      == CommandResult { exit_code: 1, stderr: "touchdown-merge: 1 stray, listed in strays.csv\n" }
+    expect rows("strays") == ["w1,4,2,2,0,5"] and read_file("out/wafers/w1/map.csv") is none
+    expect_reports_of_plain_lot()
+  })
+}
+
+test "strays are sorted by their columns, and listed as often as they arrived" with scenarios {
+  with_lot(() => {
+    sorted = [
+      "10,9,9,9,9,9",
+      "9,2,10,9,9,9",
+      "9,10,2,10,9,9",
+      "9,10,10,-10,10,9",
+      "9,10,10,-2,2,10",
+      "9,10,10,-2,10,2",
+      "9,10,10,-2,10,10",
+      "9,10,10,-2,10,10",
+      "W,0,0,0,0,0",
+      "_,0,0,0,0,0",
+      "a,0,0,0,0,0",
+    ]
+    write_file("c", "wafer,touchdown,site,x,y,bin\n{sorted.reversed().join("\n")}\n")
+    expect run_command("{lot_command} c").stderr.contains("11 strays")
+    expect rows("strays").join(" ") == sorted.join(" ")
+  })
+}
+
+test "a lot's conflicts are added up" with scenarios {
+  with_lot(() => {
+    write_file("a", "{lot_header}{lot_rows_a}W2,1,3,0,0,1\nend\n")
+    write_file("b", "{lot_header}{lot_rows_b}W1,2,2,0,0,6\nend\n")
+    expect run_command(lot_command) == CommandResult {
+      exit_code: 1,
+      stderr: "touchdown-merge: 2 conflicts, listed in wafers/*/conflicts.csv\n",
+    }
+
+    expect rows("wafers/W2/conflicts") == ["0,0,contradiction,1,pass,1,3,5,hard_fail,1,1"]
+    expect rows("wafers/W1/conflicts") == ["0,0,outside_footprint,6,hard_fail,2,2,1,pass,1,3"]
+  })
+}
+
+test "an unfinished stream is in every wafer's missing.csv" with scenarios {
+  with_lot(() => {
+    write_file("b", lot_header + lot_rows_b)
+    expect run_command("--require-end {lot_command}")
+      == CommandResult { exit_code: 4, stderr: incomplete }
+    for id in ["W1", "W2"] { expect rows("wafers/{id}/missing") == ["unfinished,b,,,"] }
+  })
+}
+
+test "the rows of other wafers and strays don't break a tie" with scenarios {
+  with_lot(() => {
+    // Without them, bin 6 is on an earlier line than bin 5.
+    write_file("a", "{lot_header}W2,1,1,0,0,1\nW9,1,1,0,0,1\nW1,1,1,0,0,6\n")
+    write_file("b", "{lot_header}W1,1,1,1,0,1\nW1,1,1,0,0,5\n")
+    expect run_command(lot_command).exit_code == 4
+    expect rows("wafers/W1/map")[0] == "0,0,6,hard_fail,1,1"
+  })
+}
+
+test "a damaged lot exits with 2 and saves nothing" with scenarios {
+  with_lot(() => {
+    write_file("b", "{header}2,1,2,0,1\nend\n")
+    columns = "wafer,site,touchdown,x,y,bin"
+    expect_refusal(lot_command, 2, "b: line 1: the header has to be {columns}, in any order")
+
+    write_file("lot", "wafer\nW2\n../W1\n")
+    rule = "has to be 1 to 32 ASCII letters, digits, - or _, other than all and end"
+    expect_refusal(lot_command, 2, "lot: line 3: wafer: {rule}")
+
+    write_file("lot", "wafer\nW2\nW1\nW2\n")
+    expect_refusal(lot_command, 2, "lot: line 4: wafer W2 is listed twice")
+    expect_refusal("--lot other {command}", 2, "other: no such file or folder")
+  })
+}
+
+test "whatever fails, all of a lot's reports are saved or none is" with scenarios {
+  with_lot(() => check_all_or_nothing(lot_command))
 }
