@@ -1,7 +1,7 @@
 // A lot: a map for each of its wafers, and the results for wafers that it doesn't list.
 import maps
-import ./results { Result, WaferId }
-import ./wafer { Wafer }
+import ./results { Bin, Result, WaferId }
+import ./wafer { Group, Wafer }
 
 // A result, and the wafer that its row names.
 pub data WaferResult { wafer: WaferId, result: Result }
@@ -60,4 +60,33 @@ pub fn Lot.apply(edit self, id: WaferId, new: Result) {
   } else {
     @strays.push(WaferResult { wafer: id, result: new })
   }
+}
+
+// The number of the lot's dies in a group, counted from the wafers' maps.
+pub spec fn Lot.total(self, group: Group) -> Int { maps.sum(@wafers, wafer => wafer.total(group)) }
+
+pub fn Lot.count(self, group: Group) -> Int {
+  claim result == @total(group)
+
+  Int(maps.sum(@wafers, wafer => wafer.count(group)))
+}
+
+pub fn Lot.die_count(self) -> Int {
+  claim result == maps.sum(@wafers, wafer => wafer.dies.size)
+
+  Int(maps.sum(@wafers, wafer => wafer.dies.size))
+}
+
+// Returns the bins that hold a die of any wafer, once each and in the order of their numbers.
+pub fn Lot.bins(self) -> List<Bin> {
+  claim every bin: Bin {
+    result.has(bin) == any _, wafer in @wafers { wafer.total(:bin(bin)) > 0 }
+  }
+
+  claim result.all_distinct(bin => bin)
+  claim result.sorted((a, b) => a.number < b.number)
+
+  var bins = Set<Bin>()
+  for _, wafer in @wafers { bins.extend(wafer.bins()) }
+  bins.keys().sorted_by(bin => bin.number)
 }

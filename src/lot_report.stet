@@ -1,6 +1,20 @@
 // The CSV files on a whole lot. No cell needs quoting, since a wafer's ID has no commas or quotes.
-import ./lot { WaferResult }
+import maps
+import ./lot { Lot, WaferResult }
+import ./report
 import ./results { Result }
+
+// Has the form of a wafer's summary, with each count added over all the wafers.
+pub fn summary_csv(lot: Lot) -> Text {
+  claim result.bytes == report.summary_rows(
+    lot.bins(),
+    lot.untested.sites(),
+    maps.sum(lot.wafers, wafer => wafer.dies.size),
+    group => lot.total(group),
+  )
+
+  report.summary_text(lot.bins(), lot.untested.sites(), lot.die_count(), group => lot.count(group))
+}
 
 spec fn stray_cells(stray: WaferResult) -> ([u8], Int, Int, Int, Int, Int) {
   Result { touchdown, site, position, bin, .. } = stray.result

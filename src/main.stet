@@ -139,6 +139,7 @@ fn save_lot(edit tree: file_trees.TreeWriter, lot: Lot, unfinished: [Text]) -> O
     outcome.missing_count += saved.missing_count
   }
 
+  tree.add_file("summary.csv", add => add(lot_report.summary_csv(lot)))
   tree.add_file("strays.csv", add => add(lot_report.strays_csv(lot.strays)))
   outcome
 }

@@ -535,6 +535,20 @@ fn expect_reports_of_plain_lot() {
     expect rows("wafers/{id}/summary").has("all,,total,4")
     expect rows("wafers/{id}/conflicts").is_empty() and rows("wafers/{id}/missing").is_empty()
   }
+
+  expect rows("summary") == [
+    "all,1,pass,4",
+    "all,5,hard_fail,1",
+    "all,8,contact,1",
+    "all,,untested,2",
+    "all,,total,8",
+    "1,1,pass,2",
+    "1,5,hard_fail,1",
+    "1,8,contact,1",
+    "1,,total,4",
+    "2,1,pass,2",
+    "2,,total,2",
+  ]
 }
 
 test "each of a lot's wafers gets its own reports" with scenarios {

@@ -30,60 +30,69 @@ pub fn map_csv(wafer: Wafer) -> Text {
   text
 }
 
-// The summary's rows, with each number counted from the same dies that map.csv shows.
-spec fn wafer_rows(wafer: Wafer, bins: [Bin]) -> [u8] {
-  bins.flat_map(bin => "all,{bin.number},{bin.kind.name},{wafer.total(:bin(bin))}\n".bytes)
-    + "all,,untested,{wafer.total(:untested)}\n".bytes
-    + "all,,total,{wafer.dies.size}\n".bytes
+// A summary's text, where `total` says how many dies are in each group.
+pub spec fn summary_rows(bins: [Bin], sites: [Site], dies: Int, total: fn(Group) -> Int) -> [u8] {
+  "site,bin,kind,dies\n".bytes
+    + overall_rows(bins, dies, total)
+    + sites.flat_map(site => site_rows(site, bins, total))
 }
 
-spec fn site_rows(wafer: Wafer, site: Site, bins: [Bin]) -> [u8] {
-  bins.flat_map(bin => site_bin_row(wafer, site, bin))
-    + "{site},,total,{wafer.total(:site(site))}\n".bytes
+spec fn overall_rows(bins: [Bin], dies: Int, total: fn(Group) -> Int) -> [u8] {
+  bins.flat_map(bin => "all,{bin.number},{bin.kind.name},{total(:bin(bin))}\n".bytes)
+    + "all,,untested,{total(:untested)}\n".bytes
+    + "all,,total,{dies}\n".bytes
 }
 
-spec fn site_bin_row(wafer: Wafer, site: Site, bin: Bin) -> [u8] {
-  total = wafer.total(:site_bin(site, bin))
+spec fn site_rows(site: Site, bins: [Bin], total: fn(Group) -> Int) -> [u8] {
+  bins.flat_map(bin => site_bin_row(site, bin, total(:site_bin(site, bin))))
+    + "{site},,total,{total(:site(site))}\n".bytes
+}
+
+spec fn site_bin_row(site: Site, bin: Bin, total: Int) -> [u8] {
   if total > 0 { "{site},{bin.number},{bin.kind.name},{total}\n".bytes } else { [] }
 }
 
-// Has the counts for the whole wafer, and then for each site on the map. A site with no dies still
-// has its total, so that a missing stream stands out.
 pub fn summary_csv(wafer: Wafer) -> Text {
+  // Each number is counted from the same dies that map.csv shows.
   claim result.bytes
-    == "site,bin,kind,dies\n".bytes
-      + wafer_rows(wafer, wafer.bins())
-      + wafer.sites().flat_map(site => site_rows(wafer, site, wafer.bins()))
+    == summary_rows(wafer.bins(), wafer.sites(), wafer.dies.size, group => wafer.total(group))
 
-  bins = wafer.bins()
-  var text = "site,bin,kind,dies\n" + wafer_counts(wafer, bins)
-  for site in wafer.sites() { text.add(site_counts(wafer, site, bins)) }
+  summary_text(wafer.bins(), wafer.sites(), wafer.dies.size, group => wafer.count(group))
+}
+
+// Has the counts for all the dies, and then for each site on the map. A site with no dies still has
+// its total, so that a missing stream stands out.
+pub fn summary_text(bins: [Bin], sites: [Site], dies: Int, count: fn(Group) -> Int) -> Text {
+  claim result.bytes == summary_rows(bins, sites, dies, count)
+
+  var text = "site,bin,kind,dies\n" + overall_counts(bins, dies, count)
+  for site in sites { text.add(site_counts(site, bins, count)) }
   text
 }
 
-fn wafer_counts(wafer: Wafer, bins: [Bin]) -> Text {
-  claim result.bytes == wafer_rows(wafer, bins)
+fn overall_counts(bins: [Bin], dies: Int, count: fn(Group) -> Int) -> Text {
+  claim result.bytes == overall_rows(bins, dies, count)
 
   var text = ""
   for bin in bins {
-    text.add("all,{bin.number},{bin.kind.name},{wafer.count(:bin(bin))}\n")
+    text.add("all,{bin.number},{bin.kind.name},{count(:bin(bin))}\n")
   }
 
-  text.add("all,,untested,{wafer.count(:untested)}\n")
-  text.add("all,,total,{wafer.dies.size}\n")
+  text.add("all,,untested,{count(:untested)}\n")
+  text.add("all,,total,{dies}\n")
   text
 }
 
-fn site_counts(wafer: Wafer, site: Site, bins: [Bin]) -> Text {
-  claim result.bytes == site_rows(wafer, site, bins)
+fn site_counts(site: Site, bins: [Bin], count: fn(Group) -> Int) -> Text {
+  claim result.bytes == site_rows(site, bins, count)
 
   var text = ""
   for bin in bins {
-    count = wafer.count(:site_bin(site, bin))
-    if count > 0 { text.add("{site},{bin.number},{bin.kind.name},{count}\n") }
+    dies = count(:site_bin(site, bin))
+    if dies > 0 { text.add("{site},{bin.number},{bin.kind.name},{dies}\n") }
   }
 
-  text.add("{site},,total,{wafer.count(:site(site))}\n")
+  text.add("{site},,total,{count(:site(site))}\n")
   text
 }
 
@@ -182,7 +191,6 @@ pub proof fn arrival_order_keeps_conflicts_csv(a: Wafer, b: Wafer) {
 
 proof fn same_totals_same_rows(a: Wafer, b: Wafer, sites: [Site], bins: [Bin]) {
   require a.dies.size == b.dies.size, every group: Group { a.total(group) == b.total(group) }
-  claim wafer_rows(a, bins) == wafer_rows(b, bins)
-  claim sites.flat_map(site => site_rows(a, site, bins))
-    == sites.flat_map(site => site_rows(b, site, bins))
+  claim summary_rows(bins, sites, a.dies.size, group => a.total(group))
+    == summary_rows(bins, sites, b.dies.size, group => b.total(group))
 }
