@@ -2,7 +2,8 @@
 import maps
 import ./lot { Lot, WaferResult }
 import ./report
-import ./results { Result }
+import ./results { Result, WaferId }
+import ./tally { Tally }
 
 // Has the form of a wafer's summary, with each count added over all the wafers.
 pub fn summary_csv(lot: Lot) -> Text {
@@ -14,6 +15,41 @@ pub fn summary_csv(lot: Lot) -> Text {
   )
 
   report.summary_text(lot.bins(), lot.untested.sites(), lot.die_count(), group => lot.count(group))
+}
+
+spec fn yield_row(label: Str, tally: Tally) -> [u8] {
+  "{label},{tally.dies},{tally.pass},{tally.hard_fail},{tally.contact},{tally.untested},".bytes
+    + percent_cell(tally.yield_hundredths())
+    + ",{tally.conflicts},{tally.missing}\n".bytes
+}
+
+spec fn percent_cell(hundredths: Int?) -> [u8] {
+  if hundredths is some(it) { "{it / 100}.{it % 100 / 10}{it % 10}".bytes } else { [] }
+}
+
+// Has a row for each wafer, and then one that adds them up.
+pub fn yield_csv(tallies: Map<WaferId, Tally>) -> Text {
+  claim result.bytes
+    == "wafer,dies,pass,hard_fail,contact,untested,yield,conflicts,missing\n".bytes
+      + tallies.entry_list().flat_map(entry => yield_row(entry.key, entry.value))
+      + yield_row("all", Tally.sum(tallies.values()))
+
+  var text = "wafer,dies,pass,hard_fail,contact,untested,yield,conflicts,missing\n"
+  for id, tally in tallies { text.add(yield_line(id, tally)) }
+  text + yield_line("all", Tally.sum(tallies.values()))
+}
+
+fn yield_line(label: Str, tally: Tally) -> Text {
+  claim result.bytes == yield_row(label, tally)
+
+  Tally { dies, pass, hard_fail, contact, untested, conflicts, missing } = tally
+  kinds = "{pass},{hard_fail},{contact},{untested}"
+  "{label},{dies},{kinds},{yield_cell(tally)},{conflicts},{missing}\n"
+}
+
+fn yield_cell(tally: Tally) -> Text {
+  hundredths = tally.yield_hundredths() else return ""
+  "{hundredths / 100}.{hundredths % 100 / 10}{hundredths % 10}"
 }
 
 spec fn stray_cells(stray: WaferResult) -> ([u8], Int, Int, Int, Int, Int) {

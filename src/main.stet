@@ -13,7 +13,8 @@ import ./lot_report
 import ./merge
 import ./missing
 import ./report
-import ./results { BinNumber }
+import ./results { BinNumber, WaferId }
+import ./tally { Tally }
 import ./wafer { Wafer }
 
 // Merges the results that several probe sites stream for one wafer into one final bin for each die.
@@ -132,16 +133,22 @@ fn save_wafer(
 
 // Adds each wafer's reports, and those on the whole lot.
 fn save_lot(edit tree: file_trees.TreeWriter, lot: Lot, unfinished: [Text]) -> Outcome {
-  var outcome = Outcome { stray_count: lot.strays.size }
+  var tallies = Map<WaferId, Tally>()
   for id, wafer in lot.wafers {
     saved = save_wafer(edit tree, "wafers/{id}/", wafer, unfinished)
-    outcome.conflict_count += saved.conflict_count
-    outcome.missing_count += saved.missing_count
+    tallies[id] = Tally.of_wafer(wafer, saved.conflict_count, saved.missing_count)
   }
 
   tree.add_file("summary.csv", add => add(lot_report.summary_csv(lot)))
+  tree.add_file("yield.csv", add => add(lot_report.yield_csv(tallies)))
   tree.add_file("strays.csv", add => add(lot_report.strays_csv(lot.strays)))
-  outcome
+
+  all = Tally.sum(tallies.values())
+  Outcome {
+    conflict_count: all.conflicts,
+    missing_count: all.missing,
+    stray_count: lot.strays.size,
+  }
 }
 
 fn complain(exit_code: u8, message: Str) -> u8 {
@@ -186,7 +193,11 @@ fn run(options: Options) -> u8 {
     exit_code = complain(1, "{stray_count.with_noun("stray", "strays")}, listed in strays.csv")
   }
 
-  if missing_count > 0 {
+  if missing_count > 0 and is_lot {
+    counted = missing_count.with_noun("missing row", "missing rows")
+    exit_code =
+      complain(4, "the merge is incomplete, with {counted}, counted by wafer in yield.csv")
+  } else if missing_count > 0 {
     exit_code = complain(4, "the merge is incomplete, and missing.csv lists what it lacks")
   }
 

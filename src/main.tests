@@ -526,7 +526,17 @@ fn with_lot(scene: fn()) {
   })
 }
 
+fn incomplete_lot(counted: Str) -> Text {
+  "touchdown-merge: the merge is incomplete, with {counted}, counted by wafer in yield.csv\n"
+}
+
 fn expect_reports_of_plain_lot() {
+  expect read_file("out/yield.csv")?.lines() == [
+    "wafer,dies,pass,hard_fail,contact,untested,yield,conflicts,missing",
+    "W2,4,1,1,1,1,33.33,0,0",
+    "W1,4,3,0,0,1,100.00,0,0",
+    "all,8,4,1,1,2,66.67,0,0",
+  ]
   expect rows("wafers/W2/map")
     == ["0,0,5,hard_fail,1,1", "1,0,8,contact,1,2", "2,0,1,pass,2,1", "3,0,,untested,,"]
   expect rows("wafers/W1/map")
@@ -563,7 +573,9 @@ test "each of a lot's wafers gets its own reports" with scenarios {
 test "a listed wafer with no results owes them all" with scenarios {
   with_lot(() => {
     write_file("lot", "wafer\nW2\nW1\nW3\n")
-    expect run_command(lot_command) == CommandResult { exit_code: 4, stderr: incomplete }
+    expect run_command(lot_command)
+      == CommandResult { exit_code: 4, stderr: incomplete_lot("3 missing rows") }
+    expect rows("yield")[2..] == ["W3,4,0,0,0,4,,0,3", "all,12,4,1,1,6,66.67,0,3"]
     expect rows("wafers/W3/missing") == ["no_result,,1,0,0", "no_result,,1,1,0", "no_result,,2,2,0"]
   })
 }
@@ -610,6 +622,8 @@ test "a lot's conflicts are added up" with scenarios {
 
     expect rows("wafers/W2/conflicts") == ["0,0,contradiction,1,pass,1,3,5,hard_fail,1,1"]
     expect rows("wafers/W1/conflicts") == ["0,0,outside_footprint,6,hard_fail,2,2,1,pass,1,3"]
+    expect rows("yield")
+      == ["W2,4,1,1,1,1,33.33,1,0", "W1,4,3,0,0,1,100.00,1,0", "all,8,4,1,1,2,66.67,2,0"]
   })
 }
 
@@ -617,7 +631,9 @@ test "an unfinished stream is in every wafer's missing.csv" with scenarios {
   with_lot(() => {
     write_file("b", lot_header + lot_rows_b)
     expect run_command("--require-end {lot_command}")
-      == CommandResult { exit_code: 4, stderr: incomplete }
+      == CommandResult { exit_code: 4, stderr: incomplete_lot("2 missing rows") }
+    expect rows("yield")
+      == ["W2,4,1,1,1,1,33.33,0,1", "W1,4,3,0,0,1,100.00,0,1", "all,8,4,1,1,2,66.67,0,2"]
     for id in ["W1", "W2"] { expect rows("wafers/{id}/missing") == ["unfinished,b,,,"] }
   })
 }

@@ -1,0 +1,83 @@
+// The counts that compare a lot's wafers with each other.
+import maps
+import ./results { Kind }
+import ./wafer { Wafer }
+
+// A row of yield.csv. The kinds count final bins, and the last two count the rows of reports.
+pub data Tally {
+  dies: Int,
+  pass: Int,
+  hard_fail: Int,
+  contact: Int,
+  untested: Int,
+  conflicts: Int,
+  missing: Int,
+}
+
+spec fn dies_of_kind(wafer: Wafer, kind: Kind) -> Int {
+  maps.count(wafer.dies, die => die.kept is some(kept) and kept.bin.kind == kind)
+}
+
+pub fn Tally.of_wafer(wafer: Wafer, conflicts: Int, missing: Int) -> Tally {
+  claim result.pass == dies_of_kind(wafer, :pass)
+    and result.hard_fail == dies_of_kind(wafer, :hard_fail)
+    and result.contact == dies_of_kind(wafer, :contact)
+    and result.untested == wafer.total(:untested)
+  claim result.dies == wafer.dies.size
+    and result.conflicts == conflicts
+    and result.missing == missing
+
+  // Each die is counted once.
+  claim result.pass + result.hard_fail + result.contact + result.untested == result.dies
+
+  Tally {
+    dies: wafer.dies.size,
+    pass: count_kind(wafer, :pass),
+    hard_fail: count_kind(wafer, :hard_fail),
+    contact: count_kind(wafer, :contact),
+    untested: wafer.count(:untested),
+    conflicts,
+    missing,
+  }
+}
+
+fn count_kind(wafer: Wafer, kind: Kind) -> Int {
+  Int(maps.count(wafer.dies, die => die.bin()?.kind == kind))
+}
+
+pub fn Tally.sum(tallies: [Tally]) -> Tally {
+  claim result.dies == tallies.sum(each => each.dies)
+    and result.pass == tallies.sum(each => each.pass)
+    and result.hard_fail == tallies.sum(each => each.hard_fail)
+    and result.contact == tallies.sum(each => each.contact)
+    and result.untested == tallies.sum(each => each.untested)
+    and result.conflicts == tallies.sum(each => each.conflicts)
+    and result.missing == tallies.sum(each => each.missing)
+
+  Tally {
+    dies: tallies.sum(each => each.dies),
+    pass: tallies.sum(each => each.pass),
+    hard_fail: tallies.sum(each => each.hard_fail),
+    contact: tallies.sum(each => each.contact),
+    untested: tallies.sum(each => each.untested),
+    conflicts: tallies.sum(each => each.conflicts),
+    missing: tallies.sum(each => each.missing),
+  }
+}
+
+// Returns the passes in hundredths of a percent of the tested dies, or none if none was tested.
+pub fn Tally.yield_hundredths(self) -> Int? {
+  claim (result is none) == (@untested == @dies)
+
+  // It's the nearest number, and the higher of two that are equally near.
+  claim if result is some(rounded) and @untested < @dies and @pass >= 0 {
+    tested = @dies - @untested
+    (2 * rounded - 1) * tested <= 20_000 * @pass < (2 * rounded + 1) * tested
+  }
+
+  // It is never below 0% or above 100%.
+  claim if result is some(rounded) and 0 <= @pass <= @dies - @untested { 0 <= rounded <= 10_000 }
+
+  if @untested == @dies { return none }
+  @pass.mul_div(10_000, @dies - @untested, :half_up) else panic("a percentage fits in an Int")
+}
