@@ -1,9 +1,11 @@
 // The CSV files on a whole lot. No cell needs quoting, since a wafer's ID has no commas or quotes.
 import maps
+import ./contacts { SiteContacts, failures_from, results_from }
 import ./lot { Lot, WaferResult }
 import ./report
-import ./results { Result, WaferId }
+import ./results { Result, Site, WaferId }
 import ./tally { Tally }
+import ./wafer { Wafer }
 
 // Has the form of a wafer's summary, with each count added over all the wafers.
 pub fn summary_csv(lot: Lot) -> Text {
@@ -50,6 +52,45 @@ fn yield_line(label: Str, tally: Tally) -> Text {
 fn yield_cell(tally: Tally) -> Text {
   hundredths = tally.yield_hundredths() else return ""
   "{hundredths / 100}.{hundredths % 100 / 10}{hundredths % 10}"
+}
+
+// The rows that count each site's results over some wafers.
+spec fn contact_rows(label: Str, wafers: [Wafer], sites: [Site]) -> [u8] {
+  sites.flat_map(site => {
+    results = wafers.sum(wafer => results_from(wafer, site))
+    failures = wafers.sum(wafer => failures_from(wafer, site))
+    "{label},{site},{results},{failures}\n".bytes
+  })
+}
+
+// Has a row for every site on the map, for each wafer and then for all of them.
+pub fn contacts_csv(lot: Lot) -> Text {
+  claim result.bytes
+    == "wafer,site,results,contact_failures\n".bytes
+      + lot.wafers.entry_list()
+        .flat_map(entry => contact_rows(entry.key, [entry.value], lot.untested.sites()))
+      + contact_rows("all", lot.wafers.values(), lot.untested.sites())
+
+  sites = lot.untested.sites()
+  var text = "wafer,site,results,contact_failures\n", all = List<SiteContacts>()
+  for id, wafer in lot.wafers {
+    counted = contacts.count(wafer)
+    text.add(contact_lines(id, [counted], sites))
+    all.push(counted)
+  }
+
+  text + contact_lines("all", all, sites)
+}
+
+fn contact_lines(label: Str, wafers: [SiteContacts], sites: [Site]) -> Text {
+  var text = ""
+  for site in sites {
+    results = wafers.sum(counted => counted.of(site).results)
+    failures = wafers.sum(counted => counted.of(site).failures)
+    text.add("{label},{site},{results},{failures}\n")
+  }
+
+  text
 }
 
 spec fn stray_cells(stray: WaferResult) -> ([u8], Int, Int, Int, Int, Int) {

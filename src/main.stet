@@ -141,6 +141,7 @@ fn save_lot(edit tree: file_trees.TreeWriter, lot: Lot, unfinished: [Text]) -> O
 
   tree.add_file("summary.csv", add => add(lot_report.summary_csv(lot)))
   tree.add_file("yield.csv", add => add(lot_report.yield_csv(tallies)))
+  tree.add_file("contacts.csv", add => add(lot_report.contacts_csv(lot)))
   tree.add_file("strays.csv", add => add(lot_report.strays_csv(lot.strays)))
 
   all = Tally.sum(tallies.values())

@@ -537,6 +537,15 @@ fn expect_reports_of_plain_lot() {
     "W1,4,3,0,0,1,100.00,0,0",
     "all,8,4,1,1,2,66.67,0,0",
   ]
+  expect read_file("out/contacts.csv")?.lines() == [
+    "wafer,site,results,contact_failures",
+    "W2,1,2,1",
+    "W2,2,1,0",
+    "W1,1,3,1",
+    "W1,2,1,0",
+    "all,1,5,2",
+    "all,2,2,0",
+  ]
   expect rows("wafers/W2/map")
     == ["0,0,5,hard_fail,1,1", "1,0,8,contact,1,2", "2,0,1,pass,2,1", "3,0,,untested,,"]
   expect rows("wafers/W1/map")
@@ -576,6 +585,7 @@ test "a listed wafer with no results owes them all" with scenarios {
     expect run_command(lot_command)
       == CommandResult { exit_code: 4, stderr: incomplete_lot("3 missing rows") }
     expect rows("yield")[2..] == ["W3,4,0,0,0,4,,0,3", "all,12,4,1,1,6,66.67,0,3"]
+    expect rows("contacts")[4..] == ["W3,1,0,0", "W3,2,0,0", "all,1,5,2", "all,2,2,0"]
     expect rows("wafers/W3/missing") == ["no_result,,1,0,0", "no_result,,1,1,0", "no_result,,2,2,0"]
   })
 }
