@@ -68,6 +68,8 @@ pub fn read_map(path: Path) -> Wafer fails BadInput {
 
 // Returns a lot's wafers, in the order in which they're listed.
 pub fn read_lot(path: Path) -> List<WaferId> fails BadInput {
+  claim if succeeds { not result.is_empty() and result.all_distinct(id => id) }
+
   var ids = Set<WaferId>()
   _ = each_row<LotRow, BadInput>(path, :not_allowed, (row, line) => {
     if ids.has(row.wafer) {

@@ -1,7 +1,10 @@
 // A lot: a map for each of its wafers, and the results for wafers that it doesn't list.
 import maps
+import ./conflicts
+import ./missing
+import ./report
 import ./results { Bin, Result, WaferId }
-import ./wafer { Group, Wafer }
+import ./wafer { Group, Wafer, differ_only_in_arrival }
 
 // A result, and the wafer that its row names.
 pub data WaferResult { wafer: WaferId, result: Result }
@@ -15,6 +18,7 @@ pub type Lot {
   // Every result that has been applied, in the order of arrival.
   pub readonly arrived: ProofOnly<List<WaferResult>> = proof_only([]),
 }
+  claim not @wafers.is_empty()
   claim every _, wafer in @wafers { has_same_map(wafer, @untested) }
 
   // A wafer has all of its own results, and no others.
@@ -22,7 +26,7 @@ pub type Lot {
   claim @strays == @arrived.filter(each => not @wafers.has(each.wafer))
 
   // No result is lost, or counted for two wafers.
-  claim maps.sum(@wafers, wafer => wafer.arrived.size) + @strays.size == @arrived.size
+  claim @wafers.values().sum(wafer => wafer.arrived.size) + @strays.size == @arrived.size
 
 // What's left of a lot's results once the other wafers' are deleted.
 pub spec fn results_for(arrived: [WaferResult], id: WaferId) -> [Result] {
@@ -36,12 +40,20 @@ pub spec fn has_same_map(a: Wafer, b: Wafer) -> Bool {
 }
 
 pub fn Lot.new(ids: [WaferId], untested: Wafer) -> Lot {
+  proved require not ids.is_empty() and ids.all_distinct(id => id)
   proved require untested.arrived.size == 0
   claim result.arrived.size == 0 and identical(result.untested, untested)
-  claim if ids.all_distinct(id => id) { result.wafers.keys() == ids }
+  claim result.wafers.keys() == ids
 
   var wafers = Map<WaferId, Wafer>()
-  for id in ids { wafers[id] = untested }
+  for at, id in ids {
+    invariant wafers.keys() == ids[..at]
+    invariant every _, wafer in wafers { identical(wafer, untested) }
+    invariant wafers.values().sum(wafer => wafer.arrived.size) == 0
+
+    wafers[id] = untested
+  }
+
   Lot { untested, wafers }
 }
 
@@ -63,7 +75,9 @@ pub fn Lot.apply(edit self, id: WaferId, new: Result) {
 }
 
 // The number of the lot's dies in a group, counted from the wafers' maps.
-pub spec fn Lot.total(self, group: Group) -> Int { maps.sum(@wafers, wafer => wafer.total(group)) }
+pub spec fn Lot.total(self, group: Group) -> Int {
+  @wafers.values().sum(wafer => wafer.total(group))
+}
 
 pub fn Lot.count(self, group: Group) -> Int {
   claim result == @total(group)
@@ -72,7 +86,7 @@ pub fn Lot.count(self, group: Group) -> Int {
 }
 
 pub fn Lot.die_count(self) -> Int {
-  claim result == maps.sum(@wafers, wafer => wafer.dies.size)
+  claim result == @wafers.values().sum(wafer => wafer.dies.size)
 
   Int(maps.sum(@wafers, wafer => wafer.dies.size))
 }
@@ -87,6 +101,48 @@ pub fn Lot.bins(self) -> List<Bin> {
   claim result.sorted((a, b) => a.number < b.number)
 
   var bins = Set<Bin>()
-  for _, wafer in @wafers { bins.extend(wafer.bins()) }
+  for _, wafer in @wafers {
+    invariant every bin in bins {
+      any _, each in @wafers { each.total(:bin(bin)) > 0 }
+    }
+
+    invariant every id, each in @wafers {
+      _rest.has(id) or every bin: Bin {
+        if each.total(:bin(bin)) > 0 { bins.has(bin) }
+      }
+    }
+
+    bins.extend(wafer.bins())
+  }
+
   bins.keys().sorted_by(bin => bin.number)
+}
+
+// No wafer's results affect another's reports. They're those of a wafer that's merged alone, from
+// the same map and just its own results, in any order.
+pub proof fn wafer_is_as_if_alone(lot: Lot, id: WaferId, alone: Wafer) {
+  require lot.wafers.has(id), has_same_map(alone, lot.untested)
+  require is_permutation(alone.arrived, results_for(lot.arrived, id))
+
+  // A bin number has one kind throughout, as it does under one `BinPlan`.
+  require every one in alone.arrived {
+    every other in alone.arrived {
+      if one.bin.number == other.bin.number { one.bin == other.bin }
+    }
+  }
+
+  spec wafer = lot.wafers[id]
+  claim report.map_csv(alone) == report.map_csv(wafer)
+  claim if alone.sites() returns _ and wafer.sites() returns _ {
+    report.summary_csv(alone) == report.summary_csv(wafer)
+  }
+
+  claim report.conflicts_csv(conflicts.list(alone)) == report.conflicts_csv(conflicts.list(wafer))
+  claim missing.owed(alone) == missing.owed(wafer)
+
+  prove differ_only_in_arrival(alone, wafer)
+  report.arrival_order_keeps_map_csv(alone, wafer)
+  report.arrival_order_keeps_summary_csv(alone, wafer)
+  report.arrival_order_keeps_conflicts_csv(alone, wafer)
+  missing.arrival_order_keeps_owed(alone, wafer)
 }

@@ -1,22 +1,30 @@
 // The CSV files on a whole lot. No cell needs quoting, since a wafer's ID has no commas or quotes.
-import maps
-import ./contacts { SiteContacts, failures_from, results_from }
+import ./contacts { SiteContacts }
 import ./lot { Lot, WaferResult }
 import ./report
 import ./results { Result, Site, WaferId }
 import ./tally { Tally }
-import ./wafer { Wafer }
 
 // Has the form of a wafer's summary, with each count added over all the wafers.
 pub fn summary_csv(lot: Lot) -> Text {
   claim result.bytes == report.summary_rows(
     lot.bins(),
     lot.untested.sites(),
-    maps.sum(lot.wafers, wafer => wafer.dies.size),
+    lot.wafers.values().sum(wafer => wafer.dies.size),
     group => lot.total(group),
   )
 
-  report.summary_text(lot.bins(), lot.untested.sites(), lot.die_count(), group => lot.count(group))
+  bins = lot.bins()
+  sites = lot.untested.sites()
+  dies = lot.die_count()
+  proof report.same_totals_same_rows(
+    bins,
+    sites,
+    dies,
+    group => lot.count(group),
+    group => lot.total(group),
+  )
+  report.summary_text(bins, sites, dies, group => lot.count(group))
 }
 
 spec fn yield_row(label: Str, tally: Tally) -> [u8] {
@@ -54,35 +62,32 @@ fn yield_cell(tally: Tally) -> Text {
   "{hundredths / 100}.{hundredths % 100 / 10}{hundredths % 10}"
 }
 
-// The rows that count each site's results over some wafers.
-spec fn contact_rows(label: Str, wafers: [Wafer], sites: [Site]) -> [u8] {
-  sites.flat_map(site => {
-    results = wafers.sum(wafer => results_from(wafer, site))
-    failures = wafers.sum(wafer => failures_from(wafer, site))
-    "{label},{site},{results},{failures}\n".bytes
-  })
+// The row that adds up a site's counts over some wafers.
+spec fn contact_row(label: Str, wafers: [SiteContacts], site: Site) -> [u8] {
+  results = wafers.sum(counted => counted.of(site).results)
+  failures = wafers.sum(counted => counted.of(site).failures)
+  "{label},{site},{results},{failures}\n".bytes
 }
 
-// Has a row for every site on the map, for each wafer and then for all of them.
-pub fn contacts_csv(lot: Lot) -> Text {
+spec fn contact_rows(label: Str, wafers: [SiteContacts], sites: [Site]) -> [u8] {
+  sites.flat_map(site => contact_row(label, wafers, site))
+}
+
+// Has a row for every site, for each wafer and then for all of them.
+pub fn contacts_csv(wafers: Map<WaferId, SiteContacts>, sites: [Site]) -> Text {
   claim result.bytes
     == "wafer,site,results,contact_failures\n".bytes
-      + lot.wafers.entry_list()
-        .flat_map(entry => contact_rows(entry.key, [entry.value], lot.untested.sites()))
-      + contact_rows("all", lot.wafers.values(), lot.untested.sites())
+      + wafers.entry_list().flat_map(entry => contact_rows(entry.key, [entry.value], sites))
+      + contact_rows("all", wafers.values(), sites)
 
-  sites = lot.untested.sites()
-  var text = "wafer,site,results,contact_failures\n", all = List<SiteContacts>()
-  for id, wafer in lot.wafers {
-    counted = contacts.count(wafer)
-    text.add(contact_lines(id, [counted], sites))
-    all.push(counted)
-  }
-
-  text + contact_lines("all", all, sites)
+  var text = "wafer,site,results,contact_failures\n"
+  for id, counted in wafers { text.add(contact_lines(id, [counted], sites)) }
+  text + contact_lines("all", wafers.values(), sites)
 }
 
 fn contact_lines(label: Str, wafers: [SiteContacts], sites: [Site]) -> Text {
+  claim result.bytes == contact_rows(label, wafers, sites)
+
   var text = ""
   for site in sites {
     results = wafers.sum(counted => counted.of(site).results)
@@ -125,4 +130,16 @@ pub fn strays_csv(strays: [WaferResult]) -> Text {
   }
 
   text
+}
+
+// The same strays give the same file, whichever site is faster.
+pub proof fn arrival_order_keeps_strays_csv(a: [WaferResult], b: [WaferResult]) {
+  require is_permutation(a, b)
+  claim strays_csv(a) == strays_csv(b)
+
+  x = sorted_strays(a)
+  y = sorted_strays(b)
+  permutation_sorted(x.map(stray_cells), y.map(stray_cells), (one, other) => one < other)
+  prove every i in 0..x.size { stray_cells(x[i]) == stray_cells(y[i]) }
+  flat_map_same(x, stray_row, y, stray_row)
 }

@@ -7,6 +7,7 @@ import sockets
 import system
 import tasks
 import ./conflicts
+import ./contacts { SiteContacts }
 import ./input { Arrival, BadInput, BinPlan, EndRow, Scope }
 import ./lot { Lot }
 import ./lot_report
@@ -104,10 +105,33 @@ fn merge_and_save(options: Options) -> Outcome {
 
 // Calls `apply` with every result, and returns the names of the streams that are unfinished.
 fn merge_streams(options: Options, scope: Scope, apply: fn(Arrival)) -> List<Text> {
+  claim if succeeds and result.is_empty() {
+    every input.read_stream(_, _, asked, _, _) returned is_finished {
+      is_finished and (asked is :required) == options.require_end
+    }
+  }
+
   plan = BinPlan { pass: options.pass, contact: options.contact }
   end_row: EndRow = if options.require_end { :required } else { :optional }
   finished = merge.run(options.streams.map(stream => stream.path()), plan, end_row, scope, apply)
   missing.unfinished(options.streams.map(stream => copy stream.text()), finished)
+}
+
+spec fn owes_nothing(wafer: Wafer) -> Bool {
+  every position, die in wafer.dies {
+    every site in die.sites { not wafer.is_owed(site, position) }
+  }
+}
+
+// Whether these are the numbers of rows in a wafer's conflicts.csv and missing.csv.
+spec fn counts_rows(
+  conflict_count: Int,
+  missing_count: Int,
+  wafer: Wafer,
+  unfinished: [Text],
+) -> Bool {
+  conflict_count == conflicts.list(wafer).size
+    and missing_count == unfinished.size + missing.owed(wafer).size
 }
 
 // Adds a wafer's four reports, with `prefix` before each name.
@@ -117,6 +141,17 @@ fn save_wafer(
   wafer: Wafer,
   unfinished: [Text],
 ) -> Outcome {
+  claim if succeeds {
+    report.map_csv returned _ and result.missing_count >= unfinished.size
+  }
+
+  claim if succeeds and result.missing_count == 0 { owes_nothing(wafer) }
+  claim if succeeds {
+    counts_rows(result.conflict_count, result.missing_count, wafer, unfinished)
+  }
+
+  claim every report.map_csv(mapped) returned _ { identical(mapped, wafer) }
+
   found = conflicts.list(wafer)
   owed = missing.owed(wafer)
   tree.add_file("{prefix}map.csv", add => add(report.map_csv(wafer)))
@@ -133,15 +168,63 @@ fn save_wafer(
 
 // Adds each wafer's reports, and those on the whole lot.
 fn save_lot(edit tree: file_trees.TreeWriter, lot: Lot, unfinished: [Text]) -> Outcome {
-  var tallies = Map<WaferId, Tally>()
+  claim if succeeds {
+    report.map_csv returned _ and result.missing_count >= unfinished.size
+  }
+
+  claim if succeeds and result.missing_count == 0 {
+    every report.map_csv(wafer) returned _ { owes_nothing(wafer) }
+  }
+
+  // No listed wafer is left out of that.
+  claim if succeeds and result.missing_count == 0 {
+    every _, wafer in lot.wafers { owes_nothing(wafer) }
+  }
+
+  // The lot's reports have each wafer's own counts, under its ID and in the lot's order.
+  claim before lot_report.yield_csv(given) {
+    given.keys() == lot.wafers.keys() and every id, tally in given {
+      tally.counts_dies_of(lot.wafers[id])
+        and counts_rows(tally.conflicts, tally.missing, lot.wafers[id], unfinished)
+    }
+  }
+
+  claim before lot_report.contacts_csv(given, _) {
+    given.keys() == lot.wafers.keys() and every id, each in given { each.is_for(lot.wafers[id]) }
+  }
+
+  var tallies = Map<WaferId, Tally>(), counted = Map<WaferId, SiteContacts>()
   for id, wafer in lot.wafers {
+    invariant tallies.keys() + _rest.keys() == lot.wafers.keys()
+      and counted.keys() == tallies.keys()
+    invariant every other, each in counted {
+      lot.wafers.has(other) and each.is_for(lot.wafers[other])
+    }
+
+    invariant every other, tally in tallies {
+      lot.wafers.has(other)
+        and tally.counts_dies_of(lot.wafers[other])
+        and counts_rows(tally.conflicts, tally.missing, lot.wafers[other], unfinished)
+    }
+
+    invariant every each, _ in tallies { not _rest.has(each) }
+    invariant tallies.values().sum(each => each.missing) >= 0
+    invariant _rest.size() == lot.wafers.size
+      or (report.map_csv returned _
+        and tallies.values().sum(each => each.missing) >= unfinished.size)
+    invariant if tallies.values().sum(each => each.missing) == 0 {
+      (every report.map_csv(mapped) returned _ { owes_nothing(mapped) })
+        and every other, each in lot.wafers { _rest.has(other) or owes_nothing(each) }
+    }
+
     saved = save_wafer(edit tree, "wafers/{id}/", wafer, unfinished)
     tallies[id] = Tally.of_wafer(wafer, saved.conflict_count, saved.missing_count)
+    counted[id] = contacts.count(wafer)
   }
 
   tree.add_file("summary.csv", add => add(lot_report.summary_csv(lot)))
   tree.add_file("yield.csv", add => add(lot_report.yield_csv(tallies)))
-  tree.add_file("contacts.csv", add => add(lot_report.contacts_csv(lot)))
+  tree.add_file("contacts.csv", add => add(lot_report.contacts_csv(counted, lot.untested.sites())))
   tree.add_file("strays.csv", add => add(lot_report.strays_csv(lot.strays)))
 
   all = Tally.sum(tallies.values())
@@ -160,11 +243,7 @@ fn run(options: Options) -> u8 {
   // Exit code 0 or 1 means that a map was made, in which every site reported on each of its dies.
   claim if result <= 1 { report.map_csv returned _ }
   claim if result <= 1 {
-    every report.map_csv(wafer) returned _ {
-      every position, die in wafer.dies {
-        every site in die.sites { not wafer.is_owed(site, position) }
-      }
-    }
+    every report.map_csv(wafer) returned _ { owes_nothing(wafer) }
   }
 
   // It also means that no stream was unfinished.

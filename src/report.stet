@@ -38,10 +38,12 @@ pub spec fn summary_rows(bins: [Bin], sites: [Site], dies: Int, total: fn(Group)
 }
 
 spec fn overall_rows(bins: [Bin], dies: Int, total: fn(Group) -> Int) -> [u8] {
-  bins.flat_map(bin => "all,{bin.number},{bin.kind.name},{total(:bin(bin))}\n".bytes)
+  bins.flat_map(bin => bin_row(bin, total(:bin(bin))))
     + "all,,untested,{total(:untested)}\n".bytes
     + "all,,total,{dies}\n".bytes
 }
+
+spec fn bin_row(bin: Bin, total: Int) -> [u8] { "all,{bin.number},{bin.kind.name},{total}\n".bytes }
 
 spec fn site_rows(site: Site, bins: [Bin], total: fn(Group) -> Int) -> [u8] {
   bins.flat_map(bin => site_bin_row(site, bin, total(:site_bin(site, bin))))
@@ -178,7 +180,13 @@ pub proof fn arrival_order_keeps_summary_csv(a: Wafer, b: Wafer) {
     arrival_order_keeps_totals(a, b)
     arrival_order_keeps_bins(a, b)
     arrival_order_keeps_sites(a, b)
-    same_totals_same_rows(a, b, a.sites(), a.bins())
+    same_totals_same_rows(
+      a.bins(),
+      a.sites(),
+      a.dies.size,
+      group => a.total(group),
+      group => b.total(group),
+    )
   }
 }
 
@@ -189,8 +197,26 @@ pub proof fn arrival_order_keeps_conflicts_csv(a: Wafer, b: Wafer) {
   conflicts.arrival_order_keeps_list(a, b)
 }
 
-proof fn same_totals_same_rows(a: Wafer, b: Wafer, sites: [Site], bins: [Bin]) {
-  require a.dies.size == b.dies.size, every group: Group { a.total(group) == b.total(group) }
-  claim summary_rows(bins, sites, a.dies.size, group => a.total(group))
-    == summary_rows(bins, sites, b.dies.size, group => b.total(group))
+pub proof fn same_totals_same_rows(
+  bins: [Bin],
+  sites: [Site],
+  dies: Int,
+  a: fn(Group) -> Int,
+  b: fn(Group) -> Int,
+) {
+  require every group: Group { a(group) == b(group) }
+  claim summary_rows(bins, sites, dies, a) == summary_rows(bins, sites, dies, b)
+
+  flat_map_same(bins, bin => bin_row(bin, a(:bin(bin))), bins, bin => bin_row(bin, b(:bin(bin))))
+  prove overall_rows(bins, dies, a) == overall_rows(bins, dies, b)
+  prove every site in sites { site_rows(site, bins, a) == site_rows(site, bins, b) } by {
+    flat_map_same(
+      bins,
+      bin => site_bin_row(site, bin, a(:site_bin(site, bin))),
+      bins,
+      bin => site_bin_row(site, bin, b(:site_bin(site, bin))),
+    )
+  }
+
+  flat_map_same(sites, site => site_rows(site, bins, a), sites, site => site_rows(site, bins, b))
 }

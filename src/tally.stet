@@ -5,27 +5,29 @@ import ./wafer { Wafer }
 
 // A row of yield.csv. The kinds count final bins, and the last two count the rows of reports.
 pub data Tally {
-  dies: Int,
-  pass: Int,
-  hard_fail: Int,
-  contact: Int,
-  untested: Int,
-  conflicts: Int,
-  missing: Int,
-}
+  dies: Size,
+  pass: Size,
+  hard_fail: Size,
+  contact: Size,
+  untested: Size,
+  conflicts: Size,
+  missing: Size,
+} where pass + untested <= dies
 
 spec fn dies_of_kind(wafer: Wafer, kind: Kind) -> Int {
   maps.count(wafer.dies, die => die.kept is some(kept) and kept.bin.kind == kind)
 }
 
+pub spec fn Tally.counts_dies_of(self, wafer: Wafer) -> Bool {
+  @dies == wafer.dies.size
+    and @pass == dies_of_kind(wafer, :pass)
+    and @hard_fail == dies_of_kind(wafer, :hard_fail)
+    and @contact == dies_of_kind(wafer, :contact)
+    and @untested == wafer.total(:untested)
+}
+
 pub fn Tally.of_wafer(wafer: Wafer, conflicts: Int, missing: Int) -> Tally {
-  claim result.pass == dies_of_kind(wafer, :pass)
-    and result.hard_fail == dies_of_kind(wafer, :hard_fail)
-    and result.contact == dies_of_kind(wafer, :contact)
-    and result.untested == wafer.total(:untested)
-  claim result.dies == wafer.dies.size
-    and result.conflicts == conflicts
-    and result.missing == missing
+  claim result.counts_dies_of(wafer) and result.conflicts == conflicts and result.missing == missing
 
   // Each die is counted once.
   claim result.pass + result.hard_fail + result.contact + result.untested == result.dies
@@ -67,17 +69,17 @@ pub fn Tally.sum(tallies: [Tally]) -> Tally {
 
 // Returns the passes in hundredths of a percent of the tested dies, or none if none was tested.
 pub fn Tally.yield_hundredths(self) -> Int? {
+  claim never panics
   claim (result is none) == (@untested == @dies)
 
   // It's the nearest number, and the higher of two that are equally near.
-  claim if result is some(rounded) and @untested < @dies and @pass >= 0 {
+  claim if result is some(rounded) {
     tested = @dies - @untested
     (2 * rounded - 1) * tested <= 20_000 * @pass < (2 * rounded + 1) * tested
   }
 
-  // It is never below 0% or above 100%.
-  claim if result is some(rounded) and 0 <= @pass <= @dies - @untested { 0 <= rounded <= 10_000 }
+  claim if result is some(rounded) { 0 <= rounded <= 10_000 }
 
   if @untested == @dies { return none }
-  @pass.mul_div(10_000, @dies - @untested, :half_up) else panic("a percentage fits in an Int")
+  10_000.mul_div(@pass, @dies - @untested, :half_up) else never
 }

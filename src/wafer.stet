@@ -92,6 +92,10 @@ pub fn Wafer.bins(self) -> List<Bin> {
   }
 
   claim every bin in result { @total(:bin(bin)) > 0 }
+  claim every bin: Bin {
+    if @total(:bin(bin)) > 0 { result.has(bin) }
+  }
+
   claim result.all_distinct(bin => bin)
   claim result.sorted((a, b) => a.number < b.number)
 
