@@ -81,6 +81,7 @@ fn add_results(edit by_site: Map<Site, Contacts>, results: [Result]) {
   }
 }
 
+// The part of `total` that's on these dies.
 spec fn total_on(wafer: Wafer, dies: [Position], site: Site, only: Bool) -> Int {
   wafer.arrived.count(
     each => dies.has(each.position)
@@ -96,8 +97,6 @@ proof fn one_more_die(wafer: Wafer, done: [Position], position: Position, site: 
       + wafer.dies[position].results.count(each => is_counted(each, site, only))
 
   die = wafer.dies[position]
-  prove die.results
-    == wafer.arrived.filter(each => each.position == position and die.sites.has(each.site))
   count_in_parts(
     wafer.arrived,
     each => (done + [position]).has(each.position)

@@ -48,7 +48,6 @@ pub fn Lot.new(ids: [WaferId], untested: Wafer) -> Lot {
   var wafers = Map<WaferId, Wafer>()
   for at, id in ids {
     invariant wafers.keys() == ids[..at]
-    invariant every _, wafer in wafers { identical(wafer, untested) }
     invariant wafers.values().sum(wafer => wafer.arrived.size) == 0
 
     wafers[id] = untested

@@ -140,6 +140,5 @@ pub proof fn arrival_order_keeps_strays_csv(a: [WaferResult], b: [WaferResult]) 
   x = sorted_strays(a)
   y = sorted_strays(b)
   permutation_sorted(x.map(stray_cells), y.map(stray_cells), (one, other) => one < other)
-  prove every i in 0..x.size { stray_cells(x[i]) == stray_cells(y[i]) }
   flat_map_same(x, stray_row, y, stray_row)
 }

@@ -235,17 +235,22 @@ pub proof fn arrival_order_keeps_bins(a: Wafer, b: Wafer) {
 
   arrival_order_keeps_totals(a, b)
   bins_were_reported(a)
-  bins_were_reported(b)
+  bins_were_reported(b)  // So the two lists have the same bins.
   prove every bin in a.bins() { b.bins().has(bin) }
   prove every bin in b.bins() { a.bins().has(bin) }
+
+  // No two of them share a number, so both lists are in a strict order.
   prove every one in a.bins() {
     every other in a.bins() {
       if one.number == other.number { one == other }
     }
   }
 
+  // There's only one such order.
   prove a.bins().strictly_sorted((one, other) => one.number < other.number)
   prove b.bins().strictly_sorted((one, other) => one.number < other.number)
+
+  // So the lists are equal.
   same_members_sorted(a.bins(), b.bins(), (one, other) => one.number < other.number)
 }
 
