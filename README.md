@@ -1,6 +1,6 @@
 # touchdown-merge
 
-Merges the results that several probe sites stream for one wafer. It reads all the streams at once, from files or pipes, and when they've all ended it writes the final map, a summary, a list of conflicts and a list of what's missing.
+Merges the results that several probe sites stream for one wafer, or for [a whole lot](#a-whole-lot). It reads all the streams at once, from files or pipes, and when they've all ended it writes the final map, a summary, a list of conflicts and a list of what's missing.
 
     stet release -o out/touchdown-merge
     out/touchdown-merge --contact 8 --out merged example/map.csv example/site1.csv example/site2.csv
@@ -16,7 +16,7 @@ With `--require-end`, a stream that stops before a whole `end` line is unfinishe
 
 Any other damage, a failed read, or a file that changes as it's read saves nothing, not even the other streams' results. A pipe can't be read again, so **keep a copy of each pipe,** as in `tester | tee -p site1.csv > site1.pipe`.
 
-A run merges one wafer, so a lot takes a run for each. **Two wafers' streams can't be told apart:** if they're given together they're mixed, and one wafer's pass can replace the other's contact failure.
+Without `--lot`, a run merges one wafer, and **two wafers' streams can't be told apart:** if they're given together they're mixed, and one wafer's pass can replace the other's contact failure.
 
 ## A die's final bin
 1. If the die has a hard fail, it keeps the earliest one.
@@ -66,8 +66,48 @@ missing.csv has each unfinished stream, in the command line's order and named as
 | 3 | The reports couldn't be saved. |
 | 4 | It saved the reports, but the merge is incomplete: see missing.csv. There may be conflicts too. |
 
+## A whole lot
+`--lot FILE` merges all of a lot's wafers in one run, on the one map:
+
+    out/touchdown-merge --contact 8 --require-end --lot example/lot/wafers.csv --out merged \
+      example/lot/map.csv example/lot/site1.csv example/lot/site2.csv
+
+- **FILE** is CSV with the one column `wafer`, and is read as strictly as the map. It lists at least one wafer, and none twice.
+- **An ID** is 1 to 32 ASCII letters, digits, `-` or `_`, other than `all` and `end`. IDs are compared exactly, so `7` isn't `07`.
+- **Every stream** also has a `wafer` column. It may carry its wafers in any order, even interleaved, and touchdown numbers may restart on each. `end` finishes the whole stream.
+
+Breaking these rules is damage. Everything is saved together or not at all.
+
+Each listed wafer, even one with no results, gets the four reports in `wafers/ID/`. They're what a run without `--lot` gives once the other wafers' rows and the `wafer` column are deleted from the streams. So an unfinished stream is in every wafer's missing.csv.
+
+Beside `wafers` are four reports on the lot. summary.csv has the form above, with the counts added over all the wafers.
+
+yield.csv has each wafer, in FILE's order, and then their sum. The kinds count final bins. `yield` is the passes as a percentage of the tested dies, with halves rounded up, and is empty if none was tested. The last two columns count the rows of the wafer's conflicts.csv and missing.csv:
+
+    wafer,dies,pass,hard_fail,contact,untested,yield,conflicts,missing
+    W2,4,1,1,1,1,33.33,0,0
+    W1,4,3,0,0,1,100.00,0,0
+    all,8,4,1,1,2,66.67,0,0
+
+contacts.csv counts each site's results on dies that it covers, kept or not, and the contact failures among them. So it shows a dirty needle even where retests have replaced its failures, as one did on W1:
+
+    wafer,site,results,contact_failures
+    W2,1,2,1
+    W2,2,1,0
+    W1,1,3,1
+    W1,2,1,0
+    all,1,5,2
+    all,2,2,0
+
+strays.csv has each result for a wafer that FILE doesn't list, as often as it arrived, sorted by its columns. **A stray counts in no other report,** so this hard fail under a mistyped ID leaves W1's die 2,0 as a pass:
+
+    wafer,touchdown,site,x,y,bin
+    w1,4,2,2,0,5
+
+The exit code is 4 if any wafer's missing.csv has a row, else 1 if there's any conflict or stray, as in this example, and else 0. Exits 2 and 3 outrank those. Standard error gives the lot's totals of conflicts, strays and missing rows, where they aren't zero.
+
 ## What's proved
-Most of the proofs start from the wafer map and the results once they've been read, and end at the text of the four reports. They cover the calls that return, so they don't rule out a panic or running out of memory.
+Most of the proofs start from the wafer map and the results once they've been read, and end at the text of the reports. They cover the calls that return, so they don't rule out a panic or running out of memory.
 
 **Bins.** A bin is a contact failure exactly if `--contact` names it, a pass if only `--pass` does, and otherwise a hard fail.
 
@@ -91,15 +131,26 @@ Most of the proofs start from the wafer map and the results once they've been re
 - A merge ends with exit code 0 or 1 only if the map has a result from every site for every die that it covers and, with `--require-end`, an `end` line was found in every stream that was read. Which lines count as `end`, and that all the streams are read, are only tested.
 - A line with no newline is never given to the CSV reader, so a line that was cut off can't become a result.
 
+**A lot.** All of the above holds for each of its wafers, and:
+- After every result, each wafer has exactly the results that named it, and the rest are strays. None is lost or counted for two wafers.
+- A wafer's first three reports, and its owed results, are those of a wafer that's merged alone from the same map and the same results, in any order. That reading a lot's streams gives it the same results as reading its own would, down to the lines that break ties, is only tested.
+- Each number in the lot's summary.csv is the sum of the wafers' totals. It lists each bin that has a die and each site on the map, once and in order.
+- yield.csv has each wafer's own counts, in the lot's order, and then their sums. Each die is in one kind or untested, and each yield is rounded as described.
+- contacts.csv's rows count just the results that arrived from each site for dies that it covers, and `all` adds them up. That it has every site is only tested.
+- strays.csv has each stray as often as it arrived, in order, whatever the order of arrival.
+
 ## What's only tested
 - Reading the options and the CSV: that each row becomes the right die or result, with the kind that its bin should have, and that input is refused if it's damaged, or changes as it's read. The whole command is compared with a simple model on generated maps and streams, including streams that stop at any byte.
-- That each result reaches the map exactly once. Simulations interleave the sites and inject faults, and check the bins and the counts after every result.
+- That a lot's list, and the IDs in its streams, are read correctly. On generated lots, each wafer's reports are compared byte for byte with a run of its own, and the lot's with a simple model.
+- That each result reaches its wafer's map exactly once. Simulations interleave the sites and inject faults, and check the bins and the counts after every result.
 - That each report's text is saved under its own name, and the rest of what the exit codes mean.
-- That the four reports appear together or not at all, through a kill, a power loss, a failing disk or a second merge into the same folder.
+- That a wafer's or a lot's reports appear together or not at all, through a kill, a power loss or a failing disk, and that a second merge into the same folder doesn't mix with the first.
 - That a silent site holds up no other, on 200 real pipes, and that Ctrl-C, SIGTERM and a hang-up save nothing.
 - A wafer of a million dies from 64 sites. Measured by hand, it takes about 2 seconds and 250 MB.
+- A lot of 25 wafers with 40,000 dies each, from 8 sites. Measured by hand, it takes about 2 seconds and 270 MB.
 - A stream from each of 4,096 sites. They're all open at once, so `ulimit -Hn` has to allow that.
 
 ## What's checked as it runs
 - A site, a touchdown or a bin isn't negative, no bin is both `--pass` and `--contact`, and no stream is given twice.
+- A wafer's ID is valid, so it can't name a folder outside `wafers`.
 - The tool reads only the files that its command line names, and writes only the `--out` folder and its unfinished copy beside it.

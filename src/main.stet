@@ -1,4 +1,5 @@
-// The command: reads a wafer map, merges the sites' streams into it, and saves the reports.
+// The command: reads a wafer map, merges the sites' streams into it for one wafer or for each of a
+// lot's, and saves the reports.
 import cli
 import error
 import file_trees
@@ -24,6 +25,9 @@ import ./wafer { Wafer }
 // A stream may finish with a line that is exactly `end`.
 // Exits with 0 if there are no conflicts, 1 if there are, 2 for bad input, and 3 if it can't save.
 // If missing.csv has a row, the merge is incomplete, and it exits with 4 in place of 0 or 1.
+// With --lot, it merges a whole lot on the one map, and each stream also has a wafer column.
+// Each wafer's reports go in wafers/ID/, and the lot gets summary.csv, yield.csv and contacts.csv.
+// A result for a wafer that isn't listed goes in strays.csv, and gives exit 1 as a conflict does.
 data Options {
   map: cli.File,                // CSV with the columns x,y,site
   streams: Streams,             // CSV files or pipes with the columns site,touchdown,x,y,bin

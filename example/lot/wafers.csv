@@ -1,0 +1,3 @@
+wafer
+W2
+W1
