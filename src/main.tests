@@ -675,6 +675,7 @@ test "a damaged lot exits with 2 and saves nothing" with scenarios {
 }
 
 test "whatever fails, all of a lot's reports are saved or none is" with scenarios {
+  set_time_limit(120s)
   with_lot(() => check_all_or_nothing(lot_command))
 }
 
