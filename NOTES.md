@@ -1,10 +1,12 @@
 # Notes
 
 ## Open questions about the spec
-None.
+The ticket for `--warm-up` leaves every warm-up result out of the merge. On some inputs that would break rule 4, 5 or 6, which it doesn't name, so there the rule is kept.
+- **Should a retest clear a warm-up hard fail?** Today it doesn't (rule 4): once the die has a result from after the warm-up, it keeps that hard fail. If a cold card can fail a good die, that die is scrapped.
+- **Should conflicts.csv leave out warm-up results?** Today it lists one that's outside its site's footprint (rule 5), and a pass or a hard fail that disagrees with its die's final bin (rule 6). So a die that passes in the warm-up and fails its retest gives exit 1.
 
 ## Rules that must always hold
-With `--lot`, rules 1 to 10 hold for each listed wafer, its results and its reports.
+With `--lot`, rules 1 to 10 and 15 hold for each listed wafer, its results and its reports.
 
 1. At every step of the merge, each die on the map has exactly one final bin, or is untested.
 2. At every step, the summary's counts equal the map's totals.
@@ -12,14 +14,15 @@ With `--lot`, rules 1 to 10 hold for each listed wafer, its results and its repo
 4. A later retest replaces a contact failure, but never a hard fail. A die that one of its own sites failed hard is never shipped as good.
 5. A result from a site whose footprint doesn't cover the die never changes the map, and is always listed as a conflict.
 6. No contradiction is hidden: a pass or a hard fail that disagrees with the die's final bin is listed, with both sites and both touchdowns.
-7. The same streams give the same files, whichever site is faster.
-8. Exit code 0 or 1 means that every site reported on every die that it covers and, with `--require-end`, that every stream reached its `end`.
+7. The same streams and the same `--warm-up` give the same files, whichever site is faster.
+8. Exit code 0 or 1 means that every site reported on every die that it covers, after any warm-up, and, with `--require-end`, that every stream reached its `end`.
 9. missing.csv lists each owed result and each unfinished stream once, and nothing else, whichever site is faster.
 10. A line that was cut off never gives a die a bin.
 11. No wafer's results affect another's reports. A wafer's four reports are, byte for byte and ties included, what a run without `--lot` gives once the other wafers' rows and the `wafer` column are deleted from the streams.
 12. Every count for a lot equals the sum of its wafers' counts.
 13. No result is lost or counted for two wafers: it goes to the wafer that it names, or to strays.csv if the lot doesn't list that wafer.
 14. A lot's reports, and all of its wafers', are saved together or not at all.
+15. No die is shipped on the strength of a warm-up pass.
 
 ## Other rules
 - All the sites share one count of touchdowns on a wafer, and "later" goes by that, never by the order of arrival.
@@ -30,7 +33,11 @@ With `--lot`, rules 1 to 10 hold for each listed wafer, its results and its repo
 - A stray is on none of the lot's wafers, so it's never a conflict, even if its site doesn't cover that place on the map.
 - Two IDs that differ only in case need a disk that tells their folders apart. On any other, the lot can't be saved.
 - The totals that standard error gives for a lot are its conflicts, its strays and the rows of its missing.csv files. An unfinished stream counts once for each wafer, as it does in yield.csv.
-- A contact failure never replaces a pass, and from a site that covers the die it's never a conflict. Nor is a result that repeats the die's final bin.
+- A contact failure never replaces a pass, unless that's a warm-up pass, which is then listed as a contradiction. From a site that covers the die, a contact failure is never a conflict. Nor is a result that repeats the die's final bin.
+- A die with only warm-up results is untested, even if one is a hard fail. It has no final bin for them to contradict, so they aren't conflicts.
+- A warm-up hard fail that gives its die a bin still isn't in contacts.csv, and its site still owes a result.
+- The count of warm-up results that were left out has those on dies that their sites cover, even if they're listed as contradictions, but not a hard fail that gives its die a bin. A result from outside its site's footprint is treated the same at any touchdown, so it isn't counted.
+- Warm-up rows still count as lines when a tie is broken.
 - Two different passing bins contradict each other, and so do two different hard fails.
 - A row's `site` says whose result it is, so one stream may carry several sites. The same stream can't be given twice.
 - Sites, touchdowns and bins are whole numbers from 0. Coordinates may be negative. A number may be padded, or be written as in +5 or 5.0.
