@@ -1,19 +1,22 @@
 // How often each site failed to make contact, even where a retest has since replaced the failure.
 import ./results { Position, Result, Site }
-import ./wafer { Wafer, is_covered }
+import ./wafer { Wafer, is_covered, is_warm_up }
 
-// A site's results on the dies that it covers, and the contact failures among them.
+// A site's results on the dies that it covers, after any warm-up, and the contact failures among
+// them.
 pub data Contacts { results: Int = 0, failures: Int = 0 }
 
 spec fn is_counted(each: Result, site: Site, only_failures: Bool) -> Bool {
   each.site == site and (each.bin.kind is :contact or not only_failures)
 }
 
+spec fn is_merged(wafer: Wafer, each: Result) -> Bool {
+  is_covered(wafer.dies, each) and not is_warm_up(each, wafer.warm_up)
+}
+
 // One of a site's two counts, taken from all the results that arrived for the wafer.
 spec fn total(wafer: Wafer, site: Site, only_failures: Bool) -> Int {
-  wafer.arrived.count(
-    each => is_covered(wafer.dies, each) and is_counted(each, site, only_failures)
-  )
+  wafer.arrived.count(each => is_merged(wafer, each) and is_counted(each, site, only_failures))
 }
 
 // The counts for each of a wafer's sites.
@@ -84,9 +87,7 @@ fn add_results(edit by_site: Map<Site, Contacts>, results: [Result]) {
 // The part of `total` that's on these dies.
 spec fn total_on(wafer: Wafer, dies: [Position], site: Site, only: Bool) -> Int {
   wafer.arrived.count(
-    each => dies.has(each.position)
-      and is_covered(wafer.dies, each)
-      and is_counted(each, site, only)
+    each => dies.has(each.position) and is_merged(wafer, each) and is_counted(each, site, only)
   )
 }
 
@@ -100,12 +101,12 @@ proof fn one_more_die(wafer: Wafer, done: [Position], position: Position, site: 
   count_in_parts(
     wafer.arrived,
     each => (done + [position]).has(each.position)
-      and is_covered(wafer.dies, each)
+      and is_merged(wafer, each)
       and is_counted(each, site, only),
-    each => done.has(each.position)
-      and is_covered(wafer.dies, each)
-      and is_counted(each, site, only),
-    each => each.position == position and die.sites.has(each.site),
+    each => done.has(each.position) and is_merged(wafer, each) and is_counted(each, site, only),
+    each => each.position == position
+      and die.sites.has(each.site)
+      and not is_warm_up(each, wafer.warm_up),
     each => is_counted(each, site, only),
   )
 }

@@ -16,3 +16,8 @@ test "a site's results count whether or not they're kept, but only on dies that 
   expect counted.of(2) == Contacts { results: 1, failures: 0 }
   expect counted.of(3) == Contacts { results: 0, failures: 0 }
 }
+
+test "warm-up results don't count, not even a hard fail that its die keeps" {
+  history = [result(1, 1, 0, 8), result(1, 2, 0, 5), result(1, 2, 1, 1), result(1, 3, 0, 8)]
+  expect count(wafer_after(history, warm_up: 2)).of(1) == Contacts { results: 1, failures: 1 }
+}

@@ -56,14 +56,14 @@ pub data Arrival { wafer: WaferId?, result: Result }
 pub type EndRow = not_allowed | optional | required
 
 // Returns the untested wafer that a map describes.
-pub fn read_map(path: Path) -> Wafer fails BadInput {
+pub fn read_map(path: Path, warm_up: Touchdown?) -> Wafer fails BadInput {
   var footprints = Map<Position, List<Site>>()
   _ = each_row<MapRow, BadInput>(path, :not_allowed, (row, _) => {
     edit sites = footprints.get_or_insert(Position { x: row.x, y: row.y }, [])
     if row.site is some(site) { sites.push_unique(site) }
   })
 
-  Wafer.new(footprints)
+  Wafer.new(footprints, warm_up)
 }
 
 // Returns a lot's wafers, in the order in which they're listed.

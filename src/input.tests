@@ -8,7 +8,7 @@ const header = "site,touchdown,x,y,bin\n"
 
 fn map_of(text: Str) -> Wafer {
   Fs.files["map"] = copy text.bytes
-  read_map("map")
+  read_map("map", none)
 }
 
 // Returns a stream's results, and whether it's finished.

@@ -10,7 +10,7 @@ import ./wafer { Group, Wafer, differ_only_in_arrival }
 pub data WaferResult { wafer: WaferId, result: Result }
 
 pub type Lot {
-  // The one map that every wafer starts from.
+  // The one map, with the one warm-up, that every wafer starts from.
   pub readonly untested: Wafer,
   pub readonly wafers: Map<WaferId, Wafer>,
   pub readonly strays: List<WaferResult> = [],
@@ -20,6 +20,7 @@ pub type Lot {
 }
   claim not @wafers.is_empty()
   claim every _, wafer in @wafers { has_same_map(wafer, @untested) }
+  claim every _, wafer in @wafers { wafer.warm_up == @untested.warm_up }
 
   // A wafer has all of its own results, and no others.
   claim every id, wafer in @wafers { wafer.arrived == results_for(@arrived, id) }
@@ -118,9 +119,11 @@ pub fn Lot.bins(self) -> List<Bin> {
 }
 
 // No wafer's results affect another's reports. They're those of a wafer that's merged alone, from
-// the same map and just its own results, in any order.
+// the same map and warm-up and just its own results, in any order.
 pub proof fn wafer_is_as_if_alone(lot: Lot, id: WaferId, alone: Wafer) {
-  require lot.wafers.has(id), has_same_map(alone, lot.untested)
+  require lot.wafers.has(id),
+    has_same_map(alone, lot.untested),
+    alone.warm_up == lot.untested.warm_up
   require is_permutation(alone.arrived, results_for(lot.arrived, id))
 
   // A bin number has one kind throughout, as it does under one `BinPlan`.

@@ -80,7 +80,7 @@ fn merge_and_save(options: Options) -> Outcome {
   }
 
   check_distinct(options.streams)
-  var wafer = input.read_map(options.map.path()), outcome = Outcome {}
+  var wafer = input.read_map(options.map.path(), none), outcome = Outcome {}
   ids = options.lot.map(file => input.read_lot(file.path()))
 
   // A pipe can't be read again, so the folder is claimed before the streams are touched.

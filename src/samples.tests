@@ -26,14 +26,14 @@ pub fn result(
 }
 
 // Site 1 covers dies 0 and 1, site 2 covers dies 1 and 2, and no site covers die 3.
-pub fn wafer_after(reported: [Result]) -> Wafer {
+pub fn wafer_after(reported: [Result], warm_up: Touchdown? = none) -> Wafer {
   footprints: List<(Position, List<Site>)> = [
     (at(0), [1]),
     (at(1), [1, 2]),
     (at(2), [2]),
     (at(3), []),
   ]
-  var wafer = Wafer.new(Map.of_pairs(footprints))
+  var wafer = Wafer.new(Map.of_pairs(footprints), warm_up)
   for each in reported { wafer.apply(each) }
   wafer
 }

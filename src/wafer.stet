@@ -1,13 +1,15 @@
 // The wafer map, and the summary counts that are kept in step with it.
 import maps
 import ./die { Die, arrival_order_is_ignored }
-import ./results { Bin, Position, Result, Site }
+import ./results { Bin, Position, Result, Site, Touchdown }
 
 // The dies that one of the summary's counts is about. A site's dies are those whose final bin came
 // from that site.
 pub type Group = untested | bin(Bin) | site(Site) | site_bin(Site, Bin)
 
 pub type Wafer {
+  // The last touchdown of the warm-up, if there is one.
+  pub readonly warm_up: Touchdown?,
   pub readonly dies: Map<Position, Die> = Map(),
   counts: Map<Group, Int> = Map(),
 
@@ -24,12 +26,23 @@ pub type Wafer {
 
   // A die holds no other die's results.
   claim every position, die in @dies {
-    every each in die.results { each.position == position }
+    (every each in die.results { each.position == position })
+      and every each in die.warm_ups { each.position == position }
   }
 
   // No result is lost, repeated or made up: each is with its die, or else with the misplaced ones.
   claim every position, die in @dies {
-    die.results == @arrived.filter(each => each.position == position and die.sites.has(each.site))
+    die.results == @arrived.filter(
+      each => each.position == position
+        and die.sites.has(each.site)
+        and not is_warm_up(each, @warm_up)
+    )
+  }
+
+  claim every position, die in @dies {
+    die.warm_ups == @arrived.filter(
+      each => each.position == position and die.sites.has(each.site) and is_warm_up(each, @warm_up)
+    )
   }
 
   claim every each: Result {
@@ -41,11 +54,16 @@ pub spec fn is_covered(dies: Map<Position, Die>, each: Result) -> Bool {
   dies.get(each.position) is some(die) and die.sites.has(each.site)
 }
 
+pub spec fn is_warm_up(each: Result, warm_up: Touchdown?) -> Bool {
+  warm_up is some(last) and each.touchdown <= last
+}
+
 // Whether the map says that a site covers a die, and no result for that die has come from that
-// site.
+// site, other than in the warm-up.
 pub spec fn Wafer.is_owed(self, site: Site, position: Position) -> Bool {
-  (@dies.get(position) is some(die) and die.sites.has(site))
-    and not any each in @arrived { each.site == site and each.position == position }
+  (@dies.get(position) is some(die) and die.sites.has(site)) and not any each in @arrived {
+    each.site == site and each.position == position and not is_warm_up(each, @warm_up)
+  }
 }
 
 spec fn is_in(kept: Result?, group: Group) -> Bool {
@@ -63,14 +81,14 @@ pub spec fn Wafer.total(self, group: Group) -> Int {
 }
 
 // Returns an untested wafer. `footprints` has the sites that cover each die.
-pub fn Wafer.new(footprints: Map<Position, List<Site>>) -> Wafer {
-  claim result.misplaced.is_empty() and result.arrived.size == 0
+pub fn Wafer.new(footprints: Map<Position, List<Site>>, warm_up: Touchdown?) -> Wafer {
+  claim result.misplaced.is_empty() and result.arrived.size == 0 and result.warm_up == warm_up
   claim result.dies.keys() == footprints.keys()
   claim every position: Position {
     result.dies.get(position) == footprints.get(position).map(sites => Die.untested(sites))
   }
 
-  var wafer = Wafer {}
+  var wafer = Wafer { warm_up }
   for position, sites in footprints {
     wafer.dies[position] = Die.untested(sites)
     adjust(edit wafer.counts, none, 1)
@@ -137,7 +155,7 @@ pub fn Wafer.sites(self) -> List<Site> {
 }
 
 pub fn Wafer.apply(edit self, new: Result) {
-  claim @arrived == old @arrived + [new]
+  claim @arrived == old @arrived + [new] and @warm_up == old @warm_up
 
   // No die is added, dropped or moved.
   claim @dies.keys() == (old @dies).keys()
@@ -149,9 +167,15 @@ pub fn Wafer.apply(edit self, new: Result) {
 
   // Any other result is added to its die's, and no other die changes.
   claim if is_covered(old @dies, new) {
+    was = (old @dies)[new.position]
+    now = @dies[new.position]
     @misplaced == old @misplaced
-      and @dies[new.position].results == (old @dies)[new.position].results + [new]
-      and @dies[new.position].sites == (old @dies)[new.position].sites
+      and now.sites == was.sites
+      and if is_warm_up(new, @warm_up) {
+        now.warm_ups == was.warm_ups + [new] and now.results == was.results
+      } else {
+        now.results == was.results + [new] and now.warm_ups == was.warm_ups
+      }
   }
 
   claim every other: Position {
@@ -161,7 +185,12 @@ pub fn Wafer.apply(edit self, new: Result) {
   @arrived = proof_only(@arrived + [new])
   if edit @dies.get(new.position) is some(die) and die.sites.has(new.site) {
     adjust(edit @counts, die.kept, -1)
-    die.record(new)
+    if @warm_up is some(last) and new.touchdown <= last {
+      die.record_warm_up(new)
+    } else {
+      die.record(new)
+    }
+
     adjust(edit @counts, die.kept, 1)
   } else {
     @misplaced.push(new)
@@ -185,15 +214,32 @@ fn adjust(edit counts: Map<Group, Int>, kept: Result?, change: Int) {
 }
 
 // Whatever else arrives, the map never passes a die that one of its own sites has failed hard.
+// Such a die is a hard fail, unless it's untested because it has only warm-up results.
 pub proof fn bad_die_is_never_shipped(wafer: Wafer, failed: Result) {
   require wafer.arrived.has(failed), is_covered(wafer.dies, failed), failed.bin.kind is :hard_fail
-  claim wafer.dies[failed.position].kept is some(kept) and kept.bin.kind is :hard_fail
+  claim match wafer.dies[failed.position].kept {
+    some(kept) => kept.bin.kind is :hard_fail
+    none => every each in wafer.arrived {
+      if each.position == failed.position and is_covered(wafer.dies, each) {
+        is_warm_up(each, wafer.warm_up)
+      }
+    }
+  }
 }
 
-// Whether two merges had the same wafer map and the same results, perhaps in another order. A bin
+// Nor does it pass a die on the strength of a touchdown that came before the card was hot.
+pub proof fn warm_up_pass_is_never_shipped(wafer: Wafer, last: Touchdown) {
+  require wafer.warm_up == last
+  claim every _, die in wafer.dies {
+    if die.kept is some(kept) and kept.bin.kind is :pass { kept.touchdown > last }
+  }
+}
+
+// Whether two merges had the same wafer map, warm-up and results, perhaps in another order. A bin
 // number has one kind throughout, as it does under one `BinPlan`.
 pub spec fn differ_only_in_arrival(a: Wafer, b: Wafer) -> Bool {
   a.dies.keys() == b.dies.keys()
+    and a.warm_up == b.warm_up
     and (every position, die in a.dies { b.dies.get(position)?.sites == die.sites })
     and is_permutation(a.arrived, b.arrived)
     and every one in a.arrived {

@@ -24,3 +24,28 @@ test "a result for another site's die, an uncovered die or no die is only set as
     and after.counts == before.counts
     and after.misplaced == [misplaced]
 }
+
+test "a die with only warm-up results is untested, whatever they are" {
+  wafer = wafer_after([result(1, each(0, 2), 0, each(1, 5, 8))], warm_up: 2)
+  expect wafer.dies[at(0)].bin() is none and wafer.count(:untested) == 4
+}
+
+test "a warm-up pass or contact failure gives way to any later result" {
+  early = result(1, 2, 0, each(2, 9))
+  retest = result(1, 3, 0, each(1, 5, 8))
+  wafer = wafer_after(each([early, retest], [retest, early]), warm_up: 2)
+  expect wafer.dies[at(0)].kept == retest and wafer.count(:bin(early.bin)) == 0
+}
+
+test "no retest replaces the first warm-up hard fail, in any order of arrival" {
+  history = [result(1, 1, 1, 6), result(2, 2, 1, 5), result(2, 3, 1, each(1, 5, 6, 8))]
+  order = each([0, 1, 2], [0, 2, 1], [1, 0, 2], [1, 2, 0], [2, 0, 1], [2, 1, 0])
+  wafer = wafer_after(order.map(index => history[index]), warm_up: 2)
+  expect wafer.dies[at(1)].kept == history[0]
+  expect wafer.count(:site_bin(1, bin(6))) == 1 and wafer.count(:site(2)) == 0
+}
+
+test "a site that has only a warm-up result on a die hasn't reported on it" {
+  wafer = wafer_after([result(1, 2, 1, each(1, 5, 8)), result(2, 3, 1, 1)], warm_up: 2)
+  expect wafer.dies[at(1)].silent_sites() == [1]
+}
