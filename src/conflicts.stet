@@ -1,5 +1,5 @@
 // The conflict list: the results that were set aside, and why.
-import ./die { Die, is_earlier }
+import ./die { is_earlier }
 import ./results { Result }
 import ./wafer { Wafer, arrival_order_keeps_map, differ_only_in_arrival }
 
@@ -17,7 +17,8 @@ pub spec fn conflict_for(wafer: Wafer, each: Result) -> Conflict? {
     return Conflict { reason: :outside_footprint, set_aside: each, kept: die.kept }
   }
 
-  if each.bin.kind is :contact or die.kept?.bin == each.bin { return none }
+  // A die with only warm-up results has no final bin for them to contradict.
+  if each.bin.kind is :contact or die.kept is none or die.kept?.bin == each.bin { return none }
   Conflict { reason: :contradiction, set_aside: each, kept: die.kept }
 }
 
@@ -46,9 +47,10 @@ pub fn list(wafer: Wafer) -> List<Conflict> {
   }
 
   // So is every pass or hard fail that isn't in its die's final bin, beside the result that is.
+  // That includes the warm-up's.
   claim every _, die in wafer.dies {
-    every each in die.results {
-      if each.bin.kind is not :contact and die.bin() != each.bin {
+    every each in die.results + die.warm_ups {
+      if each.bin.kind is not :contact and die.bin() is some(bin) and bin != each.bin {
         result.has(Conflict { reason: :contradiction, set_aside: each, kept: die.kept })
       }
     }
@@ -66,7 +68,10 @@ pub fn list(wafer: Wafer) -> List<Conflict> {
       conflicts.count_of(conflict) == if is_left { 0 } else { times_due(wafer, conflict) }
     }
 
-    conflicts.append(contradictions(die))
+    if die.kept is some(kept) {
+      conflicts.append(contradictions(die.results, kept))
+      conflicts.append(contradictions(die.warm_ups, kept))
+    }
   }
 
   conflicts.sort_by(Conflict { set_aside, .. } => {
@@ -102,17 +107,17 @@ fn misplaced_conflict(wafer: Wafer, misplaced: Result) -> Conflict {
 }
 
 // A contact failure contradicts nothing, because it didn't measure the die.
-fn contradictions(die: Die) -> List<Conflict> {
+fn contradictions(results: [Result], kept: Result) -> List<Conflict> {
   claim every conflict: Conflict {
     each = conflict.set_aside
     is_made = conflict.reason is :contradiction
-      and conflict.kept == die.kept
+      and conflict.kept == kept
       and each.bin.kind is not :contact
-      and die.kept?.bin != each.bin
-    result.count_of(conflict) == if is_made { die.results.count_of(each) } else { 0 }
+      and kept.bin != each.bin
+    result.count_of(conflict) == if is_made { results.count_of(each) } else { 0 }
   }
 
-  die.results
-    .filter(each => each.bin.kind is not :contact and die.bin() != each.bin)
-    .map(each => Conflict { reason: :contradiction, set_aside: each, kept: die.kept })
+  results
+    .filter(each => each.bin.kind is not :contact and kept.bin != each.bin)
+    .map(each => Conflict { reason: :contradiction, set_aside: each, kept })
 }

@@ -30,3 +30,24 @@ test "a misplaced result is listed even if it agrees or is a contact failure, by
     Conflict { reason: :not_on_map, set_aside: off_map, kept: none },
   ]
 }
+
+test "a warm-up pass that disagrees with its die's final bin is listed" {
+  early = result(1, 2, 1, 1)
+  retest = result(2, 3, 1, each(2, 5, 8))
+  expect list(wafer_after(each([early, retest], [retest, early]), warm_up: 2))
+    == [Conflict { reason: :contradiction, set_aside: early, kept: retest }]
+}
+
+test "warm-up results aren't conflicts if they agree, failed contact or have no bin to contradict" {
+  expect list(wafer_after([result(1, 1, 0, each(1, 8)), result(1, 3, 0, 1)], warm_up: 2)).is_empty()
+  expect list(wafer_after([result(1, 1, 0, 1), result(1, 2, 0, 5)], warm_up: 2)).is_empty()
+}
+
+test "a misplaced result is listed even in the warm-up" {
+  uncovered = result(2, 1, 0, 8)
+  off_map = result(1, 2, 4, 1)
+  expect list(wafer_after([off_map, uncovered], warm_up: 2)) == [
+    Conflict { reason: :outside_footprint, set_aside: uncovered, kept: none },
+    Conflict { reason: :not_on_map, set_aside: off_map, kept: none },
+  ]
+}
