@@ -72,6 +72,11 @@ pub fn Die.silent_sites(self) -> List<Site> {
   silent.keys().sorted()
 }
 
+// Returns the number of its warm-up results, less one if it kept one.
+pub fn Die.left_out_count(self) -> Int {
+  @warm_ups.size - if @kept is some(kept) and @warm_ups.has(kept) { 1 } else { 0 }
+}
+
 pub fn Die.record(edit self, new: Result) {
   proved require @sites.has(new.site)
   claim @results == old @results + [new] and @warm_ups == old @warm_ups and @sites == old @sites

@@ -15,7 +15,7 @@ import ./lot_report
 import ./merge
 import ./missing
 import ./report
-import ./results { BinNumber, WaferId }
+import ./results { BinNumber, Touchdown, WaferId }
 import ./tally { Tally }
 import ./wafer { Wafer }
 
@@ -28,6 +28,8 @@ import ./wafer { Wafer }
 // With --lot, it merges a whole lot on the one map, and each stream also has a wafer column.
 // Each wafer's reports go in wafers/ID/, and the lot gets summary.csv, yield.csv and contacts.csv.
 // A result for a wafer that isn't listed goes in strays.csv, and gives exit 1 as a conflict does.
+// With --warm-up, a warm-up result isn't in contacts.csv, and its site still owes a result.
+// It gives its die no bin, except that a retest never replaces a hard fail. It can be a conflict.
 data Options {
   map: cli.File,                // CSV with the columns x,y,site
   streams: Streams,             // CSV files or pipes with the columns site,touchdown,x,y,bin
@@ -36,6 +38,7 @@ data Options {
   pass: List<BinNumber> = [1],  // a bin that means a good die, by default 1
   require_end: Bool,            // list a stream as unfinished if it stops before its `end` line
   lot: cli.File?,               // CSV with the one column wafer, which lists a lot's wafers
+  warm_up: Touchdown?,          // leave out the results of touchdowns 0 to N, on every wafer
 } where not pass.any(bin => contact.has(bin)), "a bin can't be both --pass and --contact"
 
 type Streams = List<cli.File> where it.size > 0
@@ -47,7 +50,8 @@ Options is cli.Cli {
   out as "-o --out FOLDER",
   contact as "--contact BIN",
   pass as "--pass BIN",
-  lot as "--lot FILE"
+  lot as "--lot FILE",
+  warm_up as "--warm-up N"
 }
 
 // Two readers of one pipe would each get a part of its lines.
@@ -70,7 +74,12 @@ fn check_distinct(streams: [cli.File]) fails BadInput {
 }
 
 // What the user has to be told about the reports that were saved.
-data Outcome { conflict_count: Int = 0, missing_count: Int = 0, stray_count: Int = 0 }
+data Outcome {
+  conflict_count: Int = 0,
+  missing_count: Int = 0,
+  stray_count: Int = 0,
+  left_out_count: Int = 0,
+}
 
 // The folder appears with all its files or not at all.
 fn merge_and_save(options: Options) -> Outcome {
@@ -80,7 +89,7 @@ fn merge_and_save(options: Options) -> Outcome {
   }
 
   check_distinct(options.streams)
-  var wafer = input.read_map(options.map.path(), none), outcome = Outcome {}
+  var wafer = input.read_map(options.map.path(), options.warm_up), outcome = Outcome {}
   ids = options.lot.map(file => input.read_lot(file.path()))
 
   // A pipe can't be read again, so the folder is claimed before the streams are touched.
@@ -167,7 +176,11 @@ fn save_wafer(
     add(system.raw_name_bytes(report.missing_csv(unfinished, owed)))
   })
 
-  Outcome { conflict_count: found.size, missing_count: unfinished.size + owed.size }
+  Outcome {
+    conflict_count: found.size,
+    missing_count: unfinished.size + owed.size,
+    left_out_count: wafer.left_out_count(),
+  }
 }
 
 // Adds each wafer's reports, and those on the whole lot.
@@ -197,7 +210,7 @@ fn save_lot(edit tree: file_trees.TreeWriter, lot: Lot, unfinished: [Text]) -> O
     given.keys() == lot.wafers.keys() and every id, each in given { each.is_for(lot.wafers[id]) }
   }
 
-  var tallies = Map<WaferId, Tally>(), counted = Map<WaferId, SiteContacts>()
+  var tallies = Map<WaferId, Tally>(), counted = Map<WaferId, SiteContacts>(), left_out_count = 0
   for id, wafer in lot.wafers {
     invariant tallies.keys() + _rest.keys() == lot.wafers.keys()
       and counted.keys() == tallies.keys()
@@ -224,6 +237,7 @@ fn save_lot(edit tree: file_trees.TreeWriter, lot: Lot, unfinished: [Text]) -> O
     saved = save_wafer(edit tree, "wafers/{id}/", wafer, unfinished)
     tallies[id] = Tally.of_wafer(wafer, saved.conflict_count, saved.missing_count)
     counted[id] = contacts.count(wafer)
+    left_out_count += saved.left_out_count
   }
 
   tree.add_file("summary.csv", add => add(lot_report.summary_csv(lot)))
@@ -236,6 +250,7 @@ fn save_lot(edit tree: file_trees.TreeWriter, lot: Lot, unfinished: [Text]) -> O
     conflict_count: all.conflicts,
     missing_count: all.missing,
     stray_count: lot.strays.size,
+    left_out_count,
   }
 }
 
@@ -257,12 +272,17 @@ fn run(options: Options) -> u8 {
     }
   }
 
-  Outcome { conflict_count, missing_count, stray_count } = merge_and_save(options) catch e {
+  outcome = merge_and_save(options) catch e {
     if tasks.is_canceled() { return complain(3, "interrupted") }
     return match e {
       BadInput(bad) => complain(2, bad.message)
       error.Error(failure) => complain(3, "can't save: {failure.detail()}")
     }
+  }
+
+  Outcome { conflict_count, missing_count, stray_count, left_out_count } = outcome
+  if left_out_count > 0 {
+    _ = complain(0, "{left_out_count.with_noun("warm-up result", "warm-up results")} left out")
   }
 
   is_lot = options.lot is not none

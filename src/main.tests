@@ -814,3 +814,116 @@ test "a lot matches them when all its results tie" (all_sent: List<LotSent>) wit
   tied = all_sent.map(it => LotSent { ..it, sent: Sent { ..it.sent, site: :two, touchdown: 0 } })
   expect_model_lot(map, tied + contacts, [true; 3])
 }
+
+// Runs a test's commands on a map where site 1 covers die 0,0, and site 2 covers die 1,0.
+fn with_two_dies(a: Str, b: Str, scene: fn()) {
+  with_tool(() => {
+    write_file("map", "x,y,site\n0,0,1\n1,0,2\n")
+    write_file("lot", "wafer\nW1\nW2\n")
+    write_file("a", a)
+    write_file("b", b)
+    scene()
+  })
+}
+
+fn left_out(counted: Str) -> Text { "touchdown-merge: {counted} left out\n" }
+
+test "dies get their bins from the results after the warm-up" with scenarios {
+  a = "{header}1,1,0,0,8\n1,2,0,0,1\n1,3,0,0,1\n"
+  with_two_dies(a, "{header}2,1,1,0,8\n2,3,1,0,5\n", () => {
+    expect run_command("--warm-up 2 {command}")
+      == CommandResult { stderr: left_out("3 warm-up results") }
+    expect rows("map") == ["0,0,1,pass,1,3", "1,0,5,hard_fail,2,3"]
+  })
+}
+
+test "a pass in the warm-up's last touchdown is still owed, and one in the next isn't"
+    with scenarios {
+  with_two_dies("{header}1,1,0,0,8\n1,3,0,0,1\n", "{header}2,2,1,0,1\n", () => {
+    expect run_command("--warm-up 2 {command}")
+      == CommandResult { exit_code: 4, stderr: left_out("2 warm-up results") + incomplete }
+    expect rows("map") == ["0,0,1,pass,1,3", "1,0,,untested,,"]
+    expect rows("missing") == ["no_result,,2,1,0"]
+
+    expect run_command("--warm-up 1 --contact 8 --out next map a b")
+      == CommandResult { stderr: left_out("1 warm-up result") }
+  })
+}
+
+test "--warm-up 0 leaves out touchdown 0, which is otherwise merged" with scenarios {
+  with_two_dies("{header}1,0,0,0,1\n", "{header}2,1,1,0,1\n", () => {
+    expect run_command("--warm-up 0 {command}")
+      == CommandResult { exit_code: 4, stderr: left_out("1 warm-up result") + incomplete }
+    expect run_command("--contact 8 --out all map a b") == CommandResult {}
+  })
+}
+
+test "nothing is said of a warm-up that has no results" with scenarios {
+  with_tool(() => {
+    expect run_command("--warm-up 0 {command}") == CommandResult {}
+  })
+}
+
+test "a die that failed hard in the warm-up isn't shipped on its retest" with scenarios {
+  with_two_dies("{header}1,1,0,0,8\n1,2,0,0,5\n1,3,0,0,1\n", "{header}2,3,1,0,1\n", () => {
+    conflict = "touchdown-merge: 1 conflict, listed in conflicts.csv\n"
+    expect run_command("--warm-up 2 {command}")
+      == CommandResult { exit_code: 1, stderr: left_out("1 warm-up result") + conflict }
+    expect rows("map") == ["0,0,5,hard_fail,1,2", "1,0,1,pass,2,3"]
+    expect rows("conflicts") == ["0,0,contradiction,1,pass,1,3,5,hard_fail,1,2"]
+  })
+}
+
+test "a warm-up row still counts as a line in a tie" with scenarios {
+  // Without it, the lines would tie too, and bin 5 would be first.
+  with_two_dies("{header}1,1,0,0,8\n1,2,0,0,5\n", "{header}1,2,0,0,6\n2,2,1,0,1\n", () => {
+    expect run_command("--warm-up 1 {command}").exit_code == 1
+    expect rows("map")[0] == "0,0,6,hard_fail,1,2"
+  })
+}
+
+test "a damaged line in the warm-up is still damage" with scenarios {
+  with_two_dies("{header}1,1,0,0,x\n1,3,0,0,1\n", "{header}2,3,1,0,1\n", () => {
+    expect_refusal("--warm-up 2 {command}", 2, "a: line 2: bin: must be a whole number")
+  })
+}
+
+test "--warm-up takes only a whole number from 0" with scenarios {
+  with_tool(() => {
+    outcome = run_command("--warm-up {each("-1", "1.5", "two", "''")} {command}")
+    expect outcome.exit_code == 2 and outcome.stderr.contains("warm-up")
+    expect read_file("out/map.csv") is none
+  })
+}
+
+const warming_lot_a = "{lot_header}W1,1,1,0,0,8\nW1,1,2,0,0,1\nW2,1,1,0,0,8\nW2,1,2,0,0,1\n"
+
+test "every wafer of a lot has the warm-up, and contacts.csv leaves it out" with scenarios {
+  b = "{lot_header}W1,2,1,1,0,1\nW1,2,2,1,0,8\nW1,2,3,1,0,1\nW2,2,1,1,0,8\nW2,2,2,1,0,5\n"
+  with_two_dies(warming_lot_a, b, () => {
+    expect run_command("--warm-up 1 {lot_command}")
+      == CommandResult { stderr: left_out("4 warm-up results") }
+    expect rows("contacts")
+      == ["W1,1,1,0", "W1,2,2,1", "W2,1,1,0", "W2,2,1,0", "all,1,2,0", "all,2,3,1"]
+  })
+}
+
+test "a warm-up pass adds nothing to a wafer's yield" with scenarios {
+  with_two_dies(warming_lot_a, "{lot_header}W1,2,1,1,0,1\nW1,2,2,1,0,1\nW2,2,1,1,0,1\n", () => {
+    expect run_command("--warm-up 1 {lot_command}") == CommandResult {
+      exit_code: 4,
+      stderr: left_out("4 warm-up results") + incomplete_lot("1 missing row"),
+    }
+
+    expect rows("yield")[1] == "W2,2,1,0,0,1,100.00,0,1"
+  })
+}
+
+test "a stray is never a warm-up result" with scenarios {
+  with_lot(() => {
+    write_file("b", "{lot_header}{lot_rows_b}w1,2,0,2,0,1\n")
+    expect run_command("--warm-up 0 {lot_command}")
+      == CommandResult { exit_code: 1, stderr: "touchdown-merge: 1 stray, listed in strays.csv\n" }
+    expect rows("strays") == ["w1,0,2,2,0,1"]
+  })
+}

@@ -103,6 +103,13 @@ pub fn Wafer.count(self, group: Group) -> Int {
   @counts.get(group) else 0
 }
 
+// Returns the number of warm-up results that were left out. A misplaced result isn't one of them,
+// since the warm-up makes no difference to it.
+pub fn Wafer.left_out_count(self) -> Int {
+  if @warm_up is none { return 0 }
+  Int(maps.sum(@dies, die => die.left_out_count()))
+}
+
 // Returns the bins that hold at least one die, once each and in the order of their numbers.
 pub fn Wafer.bins(self) -> List<Bin> {
   claim every _, die in @dies {
