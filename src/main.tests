@@ -332,6 +332,12 @@ fn FewDies.cells(self) -> Text { "{@x},{@y}" }
 fn Sent.cells(self) -> Text { "{@bin.number},{@bin.kind},{@site.number},{@touchdown}" }
 fn Sent.is_covered(self, map: [Cover]) -> Bool { map.has(Cover { die: @die, site: @site }) }
 
+fn Sent.is_warm_up(self, warm_up: FewTouchdowns?) -> Bool { @touchdown <= (warm_up else -1) }
+
+fn warm_up_option(warm_up: FewTouchdowns?) -> Text {
+  warm_up.map(last => "--warm-up {last}") else ""
+}
+
 // Returns the results in the order in which they count as measured.
 fn model_measured(all_sent: [Sent]) -> List<Sent> {
   var with_lines = List<(Sent, Int)>()
@@ -344,6 +350,15 @@ fn model_measured(all_sent: [Sent]) -> List<Sent> {
   })
 
   with_lines.map(((sent, _)) => sent)
+}
+
+// Drops the warm-up results, except for a hard fail that a retest would otherwise replace.
+fn model_merged(map: [Cover], measured: [Sent], warm_up: FewTouchdowns?) -> List<Sent> {
+  hot = measured.filter(sent => sent.is_covered(map) and not sent.is_warm_up(warm_up))
+  measured.filter(sent => {
+    not sent.is_warm_up(warm_up)
+      or (sent.bin.kind == "hard_fail" and hot.any(retest => retest.die == sent.die))
+  })
 }
 
 // The model replays a die's results in the order in which they were measured.
@@ -362,8 +377,9 @@ fn model_final(map: [Cover], measured: [Sent], die: FewDies) -> Sent? {
   final
 }
 
-fn model_conflict(map: [Cover], measured: [Sent], sent: Sent) -> Text? {
-  final = model_final(map, measured, sent.die)
+fn model_conflict(map: [Cover], merged: [Sent], sent: Sent) -> Text? {
+  final = model_final(map, merged, sent.die)
+  if sent.is_covered(map) and final is none { return none }
   if sent.is_covered(map) and (sent.bin.kind == "contact" or final?.bin == sent.bin) { return none }
 
   reason = match map.any(row => row.die == sent.die) {
@@ -419,42 +435,61 @@ fn stream_text(all_sent: [Sent], stream: Int) -> Text {
   header + lines.join("")
 }
 
+// Returns the count of warm-up results that standard error gives, or 0 if it says nothing of them.
+fn left_out_in(stderr: Str) -> Int {
+  line = stderr.lines().first_where(each => each.contains("warm-up")) else return 0
+  count = number_in(line.words().list()[1])
+  expect count > 0 and "{line}\n" == left_out(count.with_noun("warm-up result", "warm-up results"))
+  count
+}
+
 // Merges the inputs that have been written. `arrived` is the whole rows of their streams.
-fn expect_model_merge(options: Str, map: [Cover], arrived: [Sent], unfinished: [Text] = []) {
+fn expect_model_merge(
+  options: Str,
+  map: [Cover],
+  arrived: [Sent],
+  unfinished: [Text] = [],
+  warm_up: FewTouchdowns? = none,
+) {
   var dies = List<FewDies>()
   for row in map { dies.push_unique(row.die) }
 
   streams = each("s1 s2 s3", "s3 s2 s1")
   measured = model_measured(arrived)
-  finals = dies.filter_map(die => model_final(map, measured, die))
-  expected_conflicts = measured.filter_map(sent => model_conflict(map, measured, sent))
+  merged = model_merged(map, measured, warm_up)
+  finals = dies.filter_map(die => model_final(map, merged, die))
+  expected_conflicts = measured.filter_map(sent => model_conflict(map, merged, sent))
   expected_map = dies.map(die => {
-    "{die.cells()},{model_final(map, measured, die).map(kept => kept.cells()) else ",untested,,"}"
+    "{die.cells()},{model_final(map, merged, die).map(kept => kept.cells()) else ",untested,,"}"
   })
 
   unfinished_rows = streams.words().filter_map(name => {
     if unfinished.has(name) { "unfinished,{name},,," } else { none }
   })
 
-  expected_missing = unfinished_rows + model_owed(map, dies, arrived)
+  hot = arrived.filter(sent => not sent.is_warm_up(warm_up))
+  expected_missing = unfinished_rows + model_owed(map, dies, hot)
+  expected_left_out = arrived.count(sent => sent.is_warm_up(warm_up) and sent.is_covered(map))
+    - finals.count(final => final.is_warm_up(warm_up))
 
   bins = "--pass 1 --pass 2 --contact 8 --contact 9"
-  outcome = run_command("{options} {bins} --out out map {streams}")
+  outcome = run_command("{options} {warm_up_option(warm_up)} {bins} --out out map {streams}")
   code_if_complete = if expected_conflicts.is_empty() { 0 } else { 1 }
   expect outcome.exit_code == if expected_missing.is_empty() { code_if_complete } else { 4 }
   expect outcome.stderr.contains("conflicts.csv") == not expected_conflicts.is_empty()
   expect outcome.stderr.contains("missing.csv") == not expected_missing.is_empty()
+  expect left_out_in(outcome.stderr) == expected_left_out
   expect rows("map") == expected_map
   expect rows("summary") == model_summary(map, dies.size, finals)
   expect rows("conflicts") == expected_conflicts
   expect rows("missing") == expected_missing
 }
 
-fn expect_model_reports(map: [Cover], all_sent: [Sent]) {
+fn expect_model_reports(map: [Cover], all_sent: [Sent], warm_up: FewTouchdowns? = none) {
   with_tool(() => {
     write_map(map)
     for stream in 1..=3 { write_file("s{stream}", stream_text(all_sent, stream)) }
-    expect_model_merge("", map, all_sent)
+    expect_model_merge("", map, all_sent, warm_up: warm_up)
   })
 }
 
@@ -481,6 +516,15 @@ test "they match it when nothing is owed" (map: List<Cover>, all_sent: List<Sent
   })
 
   expect_model_reports(map, all_sent + contacts)
+}
+
+// Most results here are covered, so that warm-up results often meet retests.
+test "they match it with a warm-up" (all_sent: List<Sent>, warm_up: FewTouchdowns) with scenarios {
+  map = [FewDies.north, :east, :corner].flat_map(die => {
+    [Cover { die, site: :ten }, Cover { die, site: :two }]
+  })
+
+  expect_model_reports(map, all_sent, warm_up)
 }
 
 // A stream's writer sends its rows and `end`, unless it dies and so loses its last bytes.
@@ -763,31 +807,40 @@ fn model_lot_summary(map: [Cover]) -> List<Text> {
   model_summary(map, dies.size, finals)
 }
 
-fn expect_model_lot(map: [Cover], all_sent: [LotSent], has_end: [Bool; 3]) {
+fn expect_model_lot(
+  map: [Cover],
+  all_sent: [LotSent],
+  has_end: [Bool; 3],
+  warm_up: FewTouchdowns? = none,
+) {
   with_tool(() => {
     write_map(map)
     write_file("lot", "wafer\nW2\n7\n")
     write_lot_streams(all_sent, has_end, none)
     streams = each("s1 s2 s3", "s3 s2 s1")
-    arguments = "--require-end --pass 1 --pass 2 --contact 8 --contact 9 map {streams}"
-    exit_code = run_command("--lot lot --out out {arguments}").exit_code
+    bins = "--pass 1 --pass 2 --contact 8 --contact 9"
+    arguments = "--require-end {warm_up_option(warm_up)} {bins} map {streams}"
+    outcome = run_command("--lot lot --out out {arguments}")
+    hot = all_sent.filter(it => not it.sent.is_warm_up(warm_up))
 
     strays = model_strays(all_sent)
     var expected_code = if strays.is_empty() { 0 } else { 1 }
-    var yields = List<Text>(), contacts = List<Text>()
+    var yields = List<Text>(), contacts = List<Text>(), expected_left_out = 0
     for wafer in listed_wafers {
       write_lot_streams(all_sent, has_end, wafer)
-      expected_code = max(expected_code, run_command("--out {wafer.id} {arguments}").exit_code)
+      alone = run_command("--out {wafer.id} {arguments}")
+      expected_code = max(expected_code, alone.exit_code)
+      expected_left_out += left_out_in(alone.stderr)
       for name in ["map.csv", "summary.csv", "conflicts.csv", "missing.csv"] {
         expect read_file("out/wafers/{wafer.id}/{name}") == read_file("{wafer.id}/{name}")
       }
 
       yields.push(model_yield_row(wafer.id, [wafer]))
-      contacts.append(model_contact_rows(wafer.id, map, all_sent.filter(it => it.wafer == wafer)))
+      contacts.append(model_contact_rows(wafer.id, map, hot.filter(it => it.wafer == wafer)))
     }
 
-    listed_sent = all_sent.filter(it => listed_wafers.has(it.wafer))
-    expect exit_code == expected_code
+    listed_sent = hot.filter(it => listed_wafers.has(it.wafer))
+    expect outcome.exit_code == expected_code and left_out_in(outcome.stderr) == expected_left_out
     expect rows("summary") == model_lot_summary(map)
     expect rows("yield") == yields + [model_yield_row("all", listed_wafers)]
     expect rows("contacts") == contacts + model_contact_rows("all", map, listed_sent)
@@ -801,6 +854,12 @@ test "a lot's wafers match runs of their own, and its reports match a simple mod
   has_end: [Bool; 3],
 ) with scenarios {
   expect_model_lot(map, all_sent, has_end)
+}
+
+test "a lot matches them with a warm-up" (all_sent: List<LotSent>, warm_up: FewTouchdowns)
+    with scenarios {
+  map = FewDies.all.flat_map(die => [Cover { die, site: :ten }, Cover { die, site: :two }])
+  expect_model_lot(map, all_sent, [true; 3], warm_up)
 }
 
 // Here nothing is owed, and every result has the same site and touchdown, so lines decide.
