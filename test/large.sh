@@ -49,3 +49,13 @@ code=0
 [ "$code" = 4 ]
 awk -F, 'NR == 1 { print "reason,stream,site,x,y" } NR > 1 && $3 != 0 { print "no_result,," $3 "," $1 "," $2 }' map |
   cmp - partial/missing.csv
+
+# The warm-up is the first 5,000 steps. They have 320,000 dies, which get 35,200 further results
+# within it and none after it.
+code=0
+"$PROGRAM" --contact 8 --warm-up 14999 --out hot map site* 2> err || code=$?
+[ "$code" = 4 ]
+grep -qx 'touchdown-merge: 355,200 warm-up results left out' err
+awk -F, 'NR > 1 && NR <= 320001 { $0 = $1 "," $2 ",,untested,," } 1' merged/map.csv | cmp - hot/map.csv
+[ "$(wc -l < hot/missing.csv)" -eq 323201 ]
+[ "$(wc -l < hot/conflicts.csv)" -eq 6801 ]

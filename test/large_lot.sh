@@ -54,3 +54,11 @@ diff -r alone merged/wafers/W7
 
 # The wafers' folders get the permissions that the umask allows, as the output folder does.
 [ "$(stat -c %a merged merged/wafers merged/wafers/W7 | uniq | wc -l)" -eq 1 ]
+
+# The warm-up ends at the first step's contact failure, so it has one result on each wafer.
+code=0
+"$PROGRAM" --contact 8 --warm-up 0 --lot lot --out hot map site* 2> err || code=$?
+[ "$code" = 1 ]
+grep -qx 'touchdown-merge: 25 warm-up results left out' err
+cmp merged/yield.csv hot/yield.csv
+sed 's/,0,6000,1000$/,0,5999,999/; s/^all,0,.*/all,0,149975,24975/' merged/contacts.csv | diff - hot/contacts.csv
