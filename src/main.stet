@@ -28,8 +28,8 @@ import ./wafer { Wafer }
 // With --lot, it merges a whole lot on the one map, and each stream also has a wafer column.
 // Each wafer's reports go in wafers/ID/, and the lot gets summary.csv, yield.csv and contacts.csv.
 // A result for a wafer that isn't listed goes in strays.csv, and gives exit 1 as a conflict does.
-// With --warm-up, a warm-up result isn't in contacts.csv, and its site still owes a result.
-// It gives its die no bin, except that a retest never replaces a hard fail. It can be a conflict.
+// With --warm-up, a die with only warm-up results is untested, and their sites still owe a result.
+// contacts.csv doesn't count them. They can still be conflicts, and no retest replaces a hard fail.
 data Options {
   map: cli.File,                // CSV with the columns x,y,site
   streams: Streams,             // CSV files or pipes with the columns site,touchdown,x,y,bin
@@ -86,6 +86,15 @@ fn merge_and_save(options: Options) -> Outcome {
   // No report is written after a read has failed, since what it missed could be a hard fail.
   claim before file_trees.TreeWriter.add_file {
     merge.run returned _ and io.Reader.next never failed
+  }
+
+  claim if succeeds { report.map_csv returned _ }
+  claim if succeeds and result.missing_count <= 0 {
+    every report.map_csv(mapped) returned _ { owes_nothing(mapped) }
+  }
+
+  claim if succeeds {
+    every report.map_csv(mapped) returned _ { mapped.warm_up == options.warm_up }
   }
 
   check_distinct(options.streams)
@@ -193,6 +202,8 @@ fn save_lot(edit tree: file_trees.TreeWriter, lot: Lot, unfinished: [Text]) -> O
     every report.map_csv(wafer) returned _ { owes_nothing(wafer) }
   }
 
+  claim every report.map_csv(wafer) returned _ { wafer.warm_up == lot.untested.warm_up }
+
   // No listed wafer is left out of that.
   claim if succeeds and result.missing_count == 0 {
     every _, wafer in lot.wafers { owes_nothing(wafer) }
@@ -224,6 +235,7 @@ fn save_lot(edit tree: file_trees.TreeWriter, lot: Lot, unfinished: [Text]) -> O
         and counts_rows(tally.conflicts, tally.missing, lot.wafers[other], unfinished)
     }
 
+    invariant every report.map_csv(mapped) returned _ { mapped.warm_up == lot.untested.warm_up }
     invariant every each, _ in tallies { not _rest.has(each) }
     invariant tallies.values().sum(each => each.missing) >= 0
     invariant _rest.size() == lot.wafers.size
@@ -259,6 +271,11 @@ fn complain(exit_code: u8, message: Str) -> u8 {
 }
 
 fn run(options: Options) -> u8 {
+  // Every map that's saved has the warm-up that was asked for.
+  claim if result != 2 and result != 3 {
+    every report.map_csv(wafer) returned _ { wafer.warm_up == options.warm_up }
+  }
+
   // Exit code 0 or 1 means that a map was made, in which every site reported on each of its dies.
   claim if result <= 1 { report.map_csv returned _ }
   claim if result <= 1 {
