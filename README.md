@@ -23,6 +23,20 @@ Without `--lot`, a run merges one wafer, and **two wafers' streams can't be told
 2. Otherwise, if it has a pass, it keeps the earliest one.
 3. Otherwise it keeps its latest contact failure. With no results, it's untested.
 
+## Warm-up touchdowns
+`--warm-up N` leaves out the results whose touchdown number is N or lower, on every wafer. N is a whole number from 0.
+
+- A die gets its bin from its other results. If it has none, it's untested.
+- A site still owes a result for a die on which it has only warm-up results, so a forgotten retest gives exit 4.
+- contacts.csv doesn't count them.
+
+Two things aren't left out:
+
+- **A retest never replaces a hard fail, even one from the warm-up.** Once a die has a result from after the warm-up, its earliest hard fail is its final bin.
+- **A warm-up result can still be a conflict,** and so give exit 1. It's listed if it's outside its site's footprint, or if it's a pass or a hard fail that disagrees with its die's final bin.
+
+When the reports are saved, standard error gives the run's total, as in `3 warm-up results left out`, unless it's zero. That doesn't affect the exit code. It doesn't count a hard fail that its die kept, a result from outside its site's footprint, or a stray. Strays are listed whatever their touchdown, and a damaged line is still damage.
+
 ## Output
 `--out` names a new folder, inside one that exists. In the example, die 0,0 passes its retest, the two sites disagree about die 1,0, and site 2 reports on a die that it doesn't cover, but not on die 3,0, which it does. So the exit code is 4.
 
@@ -53,7 +67,7 @@ conflicts.csv has each result that was set aside, and the one that its die kept.
     1,0,contradiction,1,pass,1,3,5,hard_fail,2,1
     0,0,outside_footprint,6,hard_fail,2,4,1,pass,1,2
 
-missing.csv has each unfinished stream, in the command line's order and named as it was given, in a row such as `unfinished,b.csv,,,`. Then it has each result that's still owed, in map.csv's order and then by site. A site owes a result for each die that it covers. Any bin will do, even a contact failure, but another site's result won't. If the file has any row, the merge is incomplete, and the other reports are made from the results that did arrive:
+missing.csv has each unfinished stream, in the command line's order and named as it was given, in a row such as `unfinished,b.csv,,,`. Then it has each result that's still owed, in map.csv's order and then by site. A site owes a result for each die that it covers. Any bin will do, even a contact failure, but another site's result won't, and nor will a warm-up result. If the file has any row, the merge is incomplete, and the other reports are made from the results that did arrive:
 
     reason,stream,site,x,y
     no_result,,2,3,0
@@ -89,7 +103,7 @@ yield.csv has each wafer, in FILE's order, and then their sum. The kinds count f
     W1,4,3,0,0,1,100.00,0,0
     all,8,4,1,1,2,66.67,0,0
 
-contacts.csv counts each site's results on dies that it covers, kept or not, and the contact failures among them. So it shows a dirty needle even where retests have replaced its failures, as one did on W1:
+contacts.csv counts each site's results on dies that it covers, kept or not, after any warm-up, and the contact failures among them. So it shows a dirty needle even where retests have replaced its failures, as one did on W1:
 
     wafer,site,results,contact_failures
     W2,1,2,1
@@ -112,41 +126,43 @@ Most of the proofs start from the wafer map and the results once they've been re
 **Bins.** A bin is a contact failure exactly if `--contact` names it, a pass if only `--pass` does, and otherwise a hard fail.
 
 **The map,** after every result that's applied to it:
-- Each die is untested if no site that covers it has reported on it. Otherwise it has one bin, which such a site reported for that die.
+- Each die is untested if no site that covers it has reported on it, after any warm-up. Otherwise it has one bin, which such a site reported for that die.
 - No result is lost or repeated, and no die is added, dropped or moved.
 - Each count per bin and per site, and the count of untested dies, equals the map's total.
-- A later retest replaces a contact failure. A die that has a hard fail ends as a hard fail, and no later touchdown changes its bin. A die that has a pass and no hard fail ends as a pass.
-- Of several hard fails or passes a die keeps the earliest, and of contact failures the latest. Within a touchdown, that goes by site, then line, then bin.
+- A later retest replaces a contact failure. A tested die that has a hard fail, even from the warm-up, ends as a hard fail, and no later touchdown changes its bin. A die that has a pass from after any warm-up, and no hard fail, ends as a pass.
+- Of several hard fails or passes a die keeps the earliest, and of contact failures the latest. Within a touchdown, that goes by site, then line, then bin. The warm-up's passes and contact failures have no part in this.
+- No die is passed on a touchdown of N or lower, where N is the `--warm-up` that was given.
 - A result from outside its site's footprint changes no die and no count.
 
 **The reports:**
 - map.csv has one row for each die, in the map's order, with its x and y and the result that it kept.
 - Each number in summary.csv is the map's own total. It lists each bin that has a die and each site on the map, once and in order, and no others.
-- conflicts.csv lists each result from outside its site's footprint, and each pass or hard fail that disagrees with its die's final bin. It lists nothing else. Each is there as often as it arrived, in order, with the right reason and the result that its die kept.
+- conflicts.csv lists each result from outside its site's footprint, and each pass or hard fail that disagrees with its die's final bin, even in the warm-up. It lists nothing else. Each is there as often as it arrived, in order, with the right reason and the result that its die kept.
 - missing.csv lists each result that's owed once, in the map's order and then by site, and no other result. That its `unfinished` rows name the right streams is only tested.
-- The same results give the same text in the first three, and the same owed results, in whatever order they arrive.
+- The same results and the same warm-up give the same text in the first three, and the same owed results, in whatever order they arrive.
 - No report is written after a read fails on an input that's already open. Refusing one that's missing, damaged or changed is only tested.
 
 **Missing results:**
-- A merge ends with exit code 0 or 1 only if the map has a result from every site for every die that it covers and, with `--require-end`, an `end` line was found in every stream that was read. Which lines count as `end`, and that all the streams are read, are only tested.
+- A merge ends with exit code 0 or 1 only if the map has a result from every site for every die that it covers, after any warm-up, and, with `--require-end`, an `end` line was found in every stream that was read. Which lines count as `end`, and that all the streams are read, are only tested.
 - A line with no newline is never given to the CSV reader, so a line that was cut off can't become a result.
 
 **A lot.** All of the above holds for each of its wafers, and:
 - After every result, each wafer has exactly the results that named it, and the rest are strays. None is lost or counted for two wafers.
-- A wafer's first three reports, and its owed results, are those of a wafer that's merged alone from the same map and the same results, in any order. That reading a lot's streams gives it the same results as reading its own would, down to the lines that break ties, is only tested.
+- A wafer's first three reports, and its owed results, are those of a wafer that's merged alone from the same map, warm-up and results, in any order. That reading a lot's streams gives it the same results as reading its own would, down to the lines that break ties, is only tested.
 - Each number in the lot's summary.csv is the sum of the wafers' totals. It lists each bin that has a die and each site on the map, once and in order.
 - yield.csv has each wafer's own counts, in the lot's order, and then their sums. Each die is in one kind or untested, and each yield is rounded as described.
-- contacts.csv's rows count just the results that arrived from each site for dies that it covers, and `all` adds them up. That it has every site is only tested.
+- contacts.csv's rows count just the results that arrived from each site for dies that it covers, after any warm-up, and `all` adds them up. That it has every site is only tested.
 - strays.csv has each stray as often as it arrived, in order, whatever the order of arrival.
 
 ## What's only tested
 - Reading the options and the CSV: that each row becomes the right die or result, with the kind that its bin should have, and that input is refused if it's damaged, or changes as it's read. The whole command is compared with a simple model on generated maps and streams, including streams that stop at any byte.
+- The count of warm-up results that were left out. The comparisons with a model are also run with `--warm-up`, for a wafer and for a lot.
 - That a lot's list, and the IDs in its streams, are read correctly. On generated lots, each wafer's reports are compared byte for byte with a run of its own, and the lot's with a simple model.
 - That each result reaches its wafer's map exactly once. Simulations interleave the sites and inject faults, and check the bins and the counts after every result.
 - That each report's text is saved under its own name, and the rest of what the exit codes mean.
 - That a wafer's or a lot's reports appear together or not at all, through a kill, a power loss or a failing disk, and that a second merge into the same folder doesn't mix with the first.
 - That a silent site holds up no other, on 200 real pipes, and that Ctrl-C, SIGTERM and a hang-up save nothing.
-- A wafer of a million dies from 64 sites. Measured by hand, it takes about 2 seconds and 250 MB.
+- A wafer of a million dies from 64 sites. Measured by hand, it takes about 2 seconds and 280 MB.
 - A lot of 25 wafers with 40,000 dies each, from 8 sites. Measured by hand, it takes about 2 seconds and 270 MB.
 - A stream from each of 4,096 sites. They're all open at once, so `ulimit -Hn` has to allow that.
 
