@@ -121,17 +121,19 @@ strays.csv has each result for a wafer that FILE doesn't list, as often as it ar
 The exit code is 4 if any wafer's missing.csv has a row, else 1 if there's any conflict or stray, as in this example, and else 0. Exits 2 and 3 outrank those. Standard error gives the lot's totals of conflicts, strays and missing rows, where they aren't zero.
 
 ## What's proved
-Most of the proofs start from the wafer map and the results once they've been read, and end at the text of the reports. They cover the calls that return, so they don't rule out a panic or running out of memory.
+The proofs cover how results are merged, and how each report's rows are worked out and formatted. The steps around those are only tested: reading the options and the input, getting each result to the merge, and saving the right rows in the right file. The proofs don't rule out a crash or running out of memory.
 
-**Bins.** A bin is a contact failure exactly if `--contact` names it, a pass if only `--pass` does, and otherwise a hard fail.
+**Bins.** A bin is a contact failure if it's one of the contact bins, a pass if it's one of the passing bins, and otherwise a hard fail. Taking those lists from `--contact` and `--pass` is only tested.
 
 **The map,** after every result that's applied to it:
-- Each die is untested if no site that covers it has reported on it, after any warm-up. Otherwise it has one bin, which such a site reported for that die.
-- No result is lost or repeated, and no die is added, dropped or moved.
+- A die is untested until a site that covers it reports a result from after any warm-up. From then on it has one bin, which a site that covers it reported for it.
+- No result that reaches the merge is lost or repeated, and no die is added, dropped or moved.
 - Each count per bin and per site, and the count of untested dies, equals the map's total.
-- A later retest replaces a contact failure. A tested die that has a hard fail, even from the warm-up, ends as a hard fail, and no later touchdown changes its bin. A die that has a pass from after any warm-up, and no hard fail, ends as a pass.
+- A later retest replaces a contact failure.
+- A tested die that has a hard fail, even from the warm-up, ends as a hard fail. No later touchdown changes its bin.
+- A die that has a pass from after any warm-up, and no hard fail, ends as a pass.
 - Of several hard fails or passes a die keeps the earliest, and of contact failures the latest. Within a touchdown, that goes by site, then line, then bin. The warm-up's passes and contact failures have no part in this.
-- No die is passed on a touchdown of N or lower, where N is the `--warm-up` that was given.
+- With `--warm-up N`, no die is passed on a touchdown of N or lower.
 - A result from outside its site's footprint changes no die and no count.
 
 **The reports:**
@@ -139,16 +141,17 @@ Most of the proofs start from the wafer map and the results once they've been re
 - Each number in summary.csv is the map's own total. It lists each bin that has a die and each site on the map, once and in order, and no others.
 - conflicts.csv lists each result from outside its site's footprint, and each pass or hard fail that disagrees with its die's final bin, even in the warm-up. It lists nothing else. Each is there as often as it arrived, in order, with the right reason and the result that its die kept.
 - missing.csv lists each result that's owed once, in the map's order and then by site, and no other result. That its `unfinished` rows name the right streams is only tested.
-- The same results and the same warm-up give the same text in the first three, and the same owed results, in whatever order they arrive.
+- The same results and the same warm-up give the same map.csv, summary.csv and conflicts.csv, and the same owed results, in whatever order they arrive.
 - No report is written after a read fails on an input that's already open. Refusing one that's missing, damaged or changed is only tested.
 
 **Missing results:**
-- A merge ends with exit code 0 or 1 only if the map has a result from every site for every die that it covers, after any warm-up, and, with `--require-end`, an `end` line was found in every stream that was read. Which lines count as `end`, and that all the streams are read, are only tested.
-- A line with no newline is never given to the CSV reader, so a line that was cut off can't become a result.
+- Exit code 0 or 1 means that every site reported on every die that it covers, after any warm-up.
+- With `--require-end`, it also means that each stream that was read had an `end` line. Which lines count as `end`, and that all the streams are read, are only tested.
+- A line with no newline never becomes a result. **But a filter such as `grep` adds a newline to a line that was cut off,** so with one between a tester and the merger, bin 17 could be read as bin 1.
 
 **A lot.** All of the above holds for each of its wafers, and:
 - After every result, each wafer has exactly the results that named it, and the rest are strays. None is lost or counted for two wafers.
-- A wafer's first three reports, and its owed results, are those of a wafer that's merged alone from the same map, warm-up and results, in any order. That reading a lot's streams gives it the same results as reading its own would, down to the lines that break ties, is only tested.
+- A wafer's map.csv, summary.csv, conflicts.csv and owed results are what it would get if its results were merged alone. That the lines which break ties are numbered the same either way is only tested.
 - Each number in the lot's summary.csv is the sum of the wafers' totals. It lists each bin that has a die and each site on the map, once and in order.
 - yield.csv has each wafer's own counts, in the lot's order, and then their sums. Each die is in one kind or untested, and each yield is rounded as described.
 - contacts.csv's rows count just the results that arrived from each site for dies that it covers, after any warm-up, and `all` adds them up. That it has every site is only tested.
@@ -159,7 +162,8 @@ Most of the proofs start from the wafer map and the results once they've been re
 - The count of warm-up results that were left out. The comparisons with a model are also run with `--warm-up`, for a wafer and for a lot.
 - That a lot's list, and the IDs in its streams, are read correctly. On generated lots, each wafer's reports are compared byte for byte with a run of its own, and the lot's with a simple model.
 - That each result reaches its wafer's map exactly once. Simulations interleave the sites and inject faults, and check the bins and the counts after every result.
-- That each report's text is saved under its own name, and the rest of what the exit codes mean.
+- That each report is given the right rows and saved under its own name.
+- The rest of what the exit codes mean, such as that a conflict or a stray never gives exit 0.
 - That a wafer's or a lot's reports appear together or not at all, through a kill, a power loss or a failing disk, and that a second merge into the same folder doesn't mix with the first.
 - That a silent site holds up no other, on 200 real pipes, and that Ctrl-C, SIGTERM and a hang-up save nothing.
 - A wafer of a million dies from 64 sites. Measured by hand, it takes about 2 seconds and 280 MB.
