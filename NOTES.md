@@ -23,6 +23,7 @@ With `--lot`, rules 1 to 10 and 15 hold for each listed wafer, its results and i
 13. No result is lost or counted for two wafers: it goes to the wafer that it names, or to strays.csv if the lot doesn't list that wafer.
 14. A lot's reports, and all of its wafers', are saved together or not at all.
 15. No die is shipped on the strength of a warm-up pass.
+16. A merge never saves reports that lack a row because another merge took it.
 
 ## Other rules
 - All the sites share one count of touchdowns on a wafer, and "later" goes by that, never by the order of arrival.
@@ -47,9 +48,11 @@ With `--lot`, rules 1 to 10 and 15 hold for each listed wafer, its results and i
 - A stream is read until it closes, even after its `end`, since damage could follow.
 - A stream's name in missing.csv has the bytes that it was given in, with CSV's quotes if it needs them.
 - The map, the lot's list or a stream has changed if its size or modification time differs at the end of its read, even if it has only grown. Renaming or removing it isn't a change. An edit that keeps both the size and the time goes unnoticed.
+- Any input that isn't a plain file is kept from other merges as a pipe is, even a map, a lot's list, a terminal or a device. If it can't be locked, it's refused.
+- A merge locks all its streams before it reads any, and lets go of each as it ends. Of merges that start at once on the same pipes one runs, unless they name them in different orders, when all may be refused.
 - A stream has no time limit, and a silent one holds up no other.
 - map.csv follows the input map's order, and conflicts.csv is in the order of touchdowns. Conflicts that tie in touchdown, site, line and bin are in the order of y, and then of x.
 - The summary leaves out empty bins, but has a total for every site on the map. Its sites and bins are in numerical order.
 - The reports and their folder get the permissions that the umask allows.
-- An output folder that exists or can't be made is refused before any stream is read.
+- An output folder that exists or can't be made is refused before any stream is opened. So a second merge with the same `--out` gives exit 3, even on the same pipes.
 - Ctrl-C, SIGTERM or a hang-up while the streams are being read saves nothing, and leaves no unfinished folder.

@@ -16,6 +16,8 @@ With `--require-end`, a stream that stops before a whole `end` line is unfinishe
 
 Any other damage, a failed read, or a file that changes as it's read saves nothing, not even the other streams' results. A pipe can't be read again, so **keep a copy of each pipe,** as in `tester | tee -p site1.csv > site1.pipe`.
 
+A pipe that another merge is reading is refused at once, with exit 2, and the other merge carries on undisturbed. A merge that has ended, even by a kill, keeps nobody out, and two merges may read the same plain file. **Any other program that reads the pipe, such as `cat`, still takes rows from the merge,** which may not notice.
+
 Without `--lot`, a run merges one wafer, and **two wafers' streams can't be told apart:** if they're given together they're mixed, and one wafer's pass can replace the other's contact failure.
 
 ## A die's final bin
@@ -76,7 +78,7 @@ missing.csv has each unfinished stream, in the command line's order and named as
 |-|-|
 | 0 | It saved the reports, nothing is missing, and there are no conflicts. |
 | 1 | It saved the reports, nothing is missing, and there are conflicts. |
-| 2 | An option is wrong, or an input is damaged, changed as it was read or can't be read. Nothing was saved. |
+| 2 | An option is wrong, or an input is damaged, changed as it was read, can't be read or is a pipe that another merge is reading. Nothing was saved. |
 | 3 | The reports couldn't be saved. |
 | 4 | It saved the reports, but the merge is incomplete: see missing.csv. There may be conflicts too. |
 
@@ -165,6 +167,7 @@ The proofs cover how results are merged, and how each report's rows are worked o
 - That each report is given the right rows and saved under its own name.
 - The rest of what the exit codes mean, such as that a conflict or a stray never gives exit 0.
 - That a wafer's or a lot's reports appear together or not at all, through a kill, a power loss or a failing disk, and that a second merge into the same folder doesn't mix with the first.
+- That two merges never share a pipe. On real pipes, a second merge arrives at every byte of a stream, and several start at once.
 - That a silent site holds up no other, on 200 real pipes, and that Ctrl-C, SIGTERM and a hang-up save nothing.
 - A wafer of a million dies from 64 sites. Measured by hand, it takes about 2 seconds and 280 MB.
 - A lot of 25 wafers with 40,000 dies each, from 8 sites. Measured by hand, it takes about 2 seconds and 270 MB.

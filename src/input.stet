@@ -2,6 +2,8 @@
 import csv
 import io
 import streams
+import system { Disk }
+import ./pipe_lock
 import ./results { Bin, BinNumber, Position, Result, Site, Touchdown, WaferId }
 import ./wafer { Wafer }
 
@@ -55,10 +57,36 @@ pub data Arrival { wafer: WaferId?, result: Result }
 // Whether an input has a last row, `end`, to show that its writer didn't die.
 pub type EndRow = not_allowed | optional | required
 
+// An open input that no other merge can take rows from. Every input is read through one.
+pub type Source { file: io.File }
+
+// Reads nothing yet. Only a plain file may be shared, since each reader gets all of it.
+pub fn open(path: Path) -> Source fails BadInput {
+  claim if succeeds {
+    (last stat_of returned stat and stat.kind is :file) or pipe_lock.acquire returned true
+  }
+
+  file = io.open(path) catch e { fail BadInput { message: e.unquoted() } }
+  if stat_of(file).kind is not :file {
+    is_ours = pipe_lock.acquire(file) catch e { fail BadInput { message: e.unquoted() } }
+    if not is_ours {
+      fail BadInput { message: "{file.name}: another merge is reading it" }
+    }
+  }
+
+  Source { file }
+}
+
+// Closes an input before it's dropped. It was only read, so a failure loses nothing.
+pub fn Source.close(self) { _ = Disk.close(@file.handle) }
+
 // Returns the untested wafer that a map describes.
 pub fn read_map(path: Path, warm_up: Touchdown?) -> Wafer fails BadInput {
+  claim if succeeds { result.arrived.size == 0 and result.warm_up == warm_up }
+  claim if succeeds { io.Reader.next never failed }
+
   var footprints = Map<Position, List<Site>>()
-  _ = each_row<MapRow, BadInput>(path, :not_allowed, (row, _) => {
+  _ = each_row<MapRow, BadInput>(open(path), :not_allowed, (row, _) => {
     edit sites = footprints.get_or_insert(Position { x: row.x, y: row.y }, [])
     if row.site is some(site) { sites.push_unique(site) }
   })
@@ -69,9 +97,10 @@ pub fn read_map(path: Path, warm_up: Touchdown?) -> Wafer fails BadInput {
 // Returns a lot's wafers, in the order in which they're listed.
 pub fn read_lot(path: Path) -> List<WaferId> fails BadInput {
   claim if succeeds { not result.is_empty() and result.all_distinct(id => id) }
+  claim if succeeds { io.Reader.next never failed }
 
   var ids = Set<WaferId>()
-  _ = each_row<LotRow, BadInput>(path, :not_allowed, (row, line) => {
+  _ = each_row<LotRow, BadInput>(open(path), :not_allowed, (row, line) => {
     if ids.has(row.wafer) {
       fail BadInput { message: "{path.text()}: line {line}: wafer {row.wafer} is listed twice" }
     }
@@ -89,7 +118,7 @@ pub fn read_lot(path: Path) -> List<WaferId> fails BadInput {
 // Passes each of a stream's results to `handle` as soon as its line has arrived. Returns false if
 // the stream is unfinished.
 pub fn read_stream<E>(
-  path: Path,
+  source: Source,
   plan: BinPlan,
   end_row: EndRow,
   scope: Scope,
@@ -99,13 +128,13 @@ pub fn read_stream<E>(
   claim if succeeds { result == (end_row is not :required or is_end returned true) }
 
   if scope is :one_wafer {
-    return each_row<StreamRow, E>(path, end_row, (row, line) => {
+    return each_row<StreamRow, E>(source, end_row, (row, line) => {
       handle(Arrival { wafer: none, result: row.result(plan, line) })
     })
   }
 
   var counter = RowCounter {}
-  each_row<LotStreamRow, E>(path, end_row, (row, line) => {
+  each_row<LotStreamRow, E>(source, end_row, (row, line) => {
     LotStreamRow { wafer, site, touchdown, x, y, bin } = row
     own_line = line - counter.add(wafer)
     own_row = StreamRow { site, touchdown, x, y, bin }
@@ -142,16 +171,18 @@ fn RowCounter.add(edit self, wafer: WaferId) -> Int {
 
 // Calls `handle` with each row of a file or a pipe, and the number of its line. Returns false if
 // it stopped before an `end` that's required.
-fn each_row<T: csv.Csv + Owned, E>(path: Path, end_row: EndRow, handle: fn(T, Int) fails E) -> Bool
-    fails E | BadInput {
+fn each_row<T: csv.Csv + Owned, E>(
+  source: Source,
+  end_row: EndRow,
+  handle: fn(T, Int) fails E,
+) -> Bool fails E | BadInput {
   claim if succeeds { io.Reader.next never failed }
 
   // A line that was cut off is never read as a row.
   claim before csv.LineReader.add_line(_, line) { line.ends_with("\n") }
 
-  file = io.open(path) catch e { fail BadInput { message: e.unquoted() } }
-  when_opened = stat_of(file)
-  var reader = file.reader()
+  when_started = stat_of(source.file)
+  var reader = source.file.reader()
   var rows = csv.named_line_reader(',')
   var lines = streams.LineReader.new_fail_fast(rows.max_row_bytes)
   var has_reached_end = false
@@ -174,7 +205,7 @@ fn each_row<T: csv.Csv + Owned, E>(path: Path, end_row: EndRow, handle: fn(T, In
 
   // A Reader doesn't notice that its file was written over, and would join the two versions. That
   // can look the same as a file that has only grown, so any change is refused.
-  if when_opened.kind is :file and stat_of(file) != when_opened {
+  if when_started.kind is :file and stat_of(source.file) != when_started {
     fail BadInput { message: "{reader.name}: it changed while it was being read" }
   }
 

@@ -16,7 +16,7 @@ fn read_all(contents: [u8], end_row: EndRow) -> (List<Result>, Bool) {
   Fs.files["s"] = copy contents
   var found = List<Result>()
   plan = BinPlan { pass: [1, 2], contact: [8, 9] }
-  is_finished = read_stream("s", plan, end_row, :one_wafer, each => found.push(each.result))
+  is_finished = read_stream(open("s"), plan, end_row, :one_wafer, each => found.push(each.result))
   (found, is_finished)
 }
 
@@ -128,7 +128,7 @@ fn lot_arrivals(text: Str) -> List<Arrival> {
   Fs.files["s"] = copy text.bytes
   var found = List<Arrival>()
   plan = BinPlan { pass: [1, 2], contact: [8, 9] }
-  _ = read_stream("s", plan, :optional, :whole_lot, each => found.push(each))
+  _ = read_stream(open("s"), plan, :optional, :whole_lot, each => found.push(each))
   found
 }
 
@@ -213,7 +213,7 @@ test "a file that changes as it's read is refused, however it ends" {
   Fs.files["s"] = concat([header, "1,1,0,0,1\n", each("", "1,2,0", "end\n")])
   plan = BinPlan { pass: [1], contact: [8] }
   expect read_stream(
-    "s",
+    open("s"),
     plan,
     :required,
     :one_wafer,
@@ -226,7 +226,7 @@ test "a read that fails partway isn't taken for the end of the stream" {
   plan = BinPlan { pass: [1], contact: [8] }
 
   // The file shrinks once its first result is in, so the next read fails.
-  expect read_stream("s", plan, each(:optional, :required), :one_wafer, _ => {
+  expect read_stream(open("s"), plan, each(:optional, :required), :one_wafer, _ => {
     Fs.files["s"] = []
   }) fails BadInput { message: "s: it's busy" }
 }
@@ -236,7 +236,7 @@ test "a stream that's overwritten while it's read is refused" {
   plan = BinPlan { pass: [1], contact: [8] }
 
   // The die fails in both versions, but not in the start of one with the end of the other.
-  expect read_stream("s", plan, each(:optional, :required), :one_wafer, arrived => {
+  expect read_stream(open("s"), plan, each(:optional, :required), :one_wafer, arrived => {
     if arrived.result.line == 2 {
       Fs.write_file("s", concat([header, "1,2,0,0,5\n", "1,1,0,0,1\n".repeat(1000)]))
     }
@@ -279,7 +279,7 @@ test "an input's rows are all that its file holds, or it's refused" (change: Cha
   // If only its name is given away, the file that was opened is still whole.
   is_intact = change is :rename_over | :remove
   var bins = List<BinNumber>()
-  _ = each_row<StreamRow, io.Error>("s", each(EndRow.all), (row, _) => {
+  _ = each_row<StreamRow, io.Error>(open("s"), each(EndRow.all), (row, _) => {
     if bins.size == at { make_change(change) }
     bins.push(row.bin)
   }) catch BadInput(_) {
@@ -289,6 +289,43 @@ test "an input's rows are all that its file holds, or it's refused" (change: Cha
 
   held = if is_intact { stream_of(row_count, 1) } else { Fs.files["s"] }
   expect bins == results_of(held).map(each => each.bin.number)
+}
+
+// The fake disk can't read a named pipe, but a device is locked in the same way.
+const device = "/dev/ttyS0"
+const refusal = "/dev/ttyS0: another merge is reading it"
+
+test "only a plain file can be open in two merges at once" {
+  Fs.files["s"] = []
+  Fs.files[device] = []
+  first = [open("s"), open(device)]
+  _ = open("s")
+  expect open(device) fails BadInput { message: refusal }
+  expect read_map(device, none) fails BadInput { message: refusal }
+  expect read_lot(device) fails BadInput { message: refusal }
+
+  first[1].close()
+  _ = open(device)
+}
+
+test "a merge tries again if another locked the input at the same time, and then let go" {
+  Fs.files[device] = []
+  Disk.is_locked.answer_next(:unlocked)
+  Disk.is_locked.answer_next(:locked)
+  _first = open(device)
+  expect Disk.lock.calls.map(call => call.args.mode) == [:shared, :unlock, :shared]
+  expect open(device) fails BadInput { message: refusal }
+}
+
+test "an input that can't be locked is refused" {
+  Fs.files[device] = []
+  if each(true, false) {
+    Disk.lock.answer_next(:failed(:unsupported))
+  } else {
+    Disk.is_locked.answer_next(:failed(:unsupported))
+  }
+
+  expect open(device) fails BadInput { .. }
 }
 
 test "a changed byte is read or refused, with no panic" (position: u8, byte: u8) {

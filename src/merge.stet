@@ -2,7 +2,7 @@
 import io
 import tasks
 import server/mailbox
-import ./input { Arrival, BinPlan, EndRow, Scope }
+import ./input { Arrival, BinPlan, EndRow, Scope, Source }
 
 shared port Arrivals = mailbox.Mailbox<Arrival, ()>
 
@@ -26,11 +26,15 @@ pub fn run(
     }
   }
 
+  // If any stream is refused, nothing has been taken from the others.
+  claim before input.open { io.Reader.next never called }
+
+  sources = streams.map(stream => input.open(stream))
   with Arrivals = mailbox.new() {
     (_, finished) = tasks.all(
       () => mailbox.serve(Arrivals, arrived => apply(arrived)),
       () => {
-        answers = tasks.map(streams, stream => forward(stream, plan, end_row, scope))
+        answers = tasks.map(sources, source => forward(source, plan, end_row, scope))
         Arrivals.close()
         answers
       },
@@ -40,6 +44,11 @@ pub fn run(
   }
 }
 
-fn forward(stream: Path, plan: BinPlan, end_row: EndRow, scope: Scope) -> Bool {
-  input.read_stream(stream, plan, end_row, scope, arrived => mailbox.call(Arrivals, arrived))
+fn forward(source: Source, plan: BinPlan, end_row: EndRow, scope: Scope) -> Bool {
+  is_finished =
+    input.read_stream(source, plan, end_row, scope, arrived => mailbox.call(Arrivals, arrived))
+
+  // A pipe that stayed open would swallow the rows of its next writer, which are for another merge.
+  source.close()
+  is_finished
 }

@@ -97,6 +97,17 @@ for signal in KILL TERM; do
   rm -r first
 done
 
+# A merge lets go of a pipe that has ended, though it still waits on another. So the next writer
+# waits for the next merge, which may also read the same plain file.
+start_first map other pipe sent
+timeout 10 sh -c 'cat sent > other; while timeout 0.5 sh -c ": > other"; do :; done'
+timeout 10 sh -c 'cat sent > other' &
+timeout 10 "$PROGRAM" --contact 8 --require-end --out next map other sent 2> err || [ $? = 1 ]
+cat sent >&3
+expect_first_ends_with 1
+cmp alone/map.csv next/map.csv
+cmp alone/map.csv first/map.csv
+
 # Of several merges that start at once, exactly one gets the pipe, and it gets every row.
 for round in $(seq 50); do
   mkdir race
