@@ -986,3 +986,58 @@ test "a stray is never a warm-up result" with scenarios {
     expect rows("strays") == ["w1,0,2,2,0,1"]
   })
 }
+
+// Site 1 covers die 0,0 of wafers W1 and W2, and sends these rows.
+fn run_one_die_lot(sent: Str) -> CommandResult {
+  write_file("lot", "wafer\nW1\nW2\n")
+  write_file("map", "x,y,site\n0,0,1\n")
+  write_file("a", "{lot_header}{sent}end\n")
+  run_command("--contact 8 --require-end --warm-up 1 --lot lot --out out map a")
+}
+
+test "a wafer whose touchdowns didn't restart had no warm-up, so it's incomplete" with scenarios {
+  with_tool(() => {
+    expect run_one_die_lot("W1,1,1,0,0,1\nW1,1,2,0,0,1\nW2,1,3,0,0,1\n") == CommandResult {
+      exit_code: 4,
+      stderr: left_out("1 warm-up result") + incomplete_lot("1 missing row"),
+    }
+
+    expect rows("wafers/W1/missing").is_empty() and rows("wafers/W2/missing") == ["no_warm_up,,,,"]
+    expect rows("wafers/W2/map") == ["0,0,1,pass,1,3"]
+    expect rows("yield")
+      == ["W1,1,1,0,0,0,100.00,0,0", "W2,1,1,0,0,0,100.00,0,1", "all,2,2,0,0,0,100.00,0,1"]
+  })
+}
+
+test "a lot whose touchdowns restart is complete" with scenarios {
+  with_tool(() => {
+    expect run_one_die_lot("W1,1,1,0,0,1\nW1,1,2,0,0,1\nW2,1,1,0,0,1\nW2,1,2,0,0,1\n")
+      == CommandResult { stderr: left_out("2 warm-up results") }
+  })
+}
+
+test "a missing warm-up is listed between unfinished streams and owed results" with scenarios {
+  with_two_dies("{header}1,2,0,0,1\n", "", () => {
+    expect run_command("--contact 8 --require-end --warm-up 1 --out out map a")
+      == CommandResult { exit_code: 4, stderr: incomplete }
+    expect rows("missing") == ["unfinished,a,,,", "no_warm_up,,,,", "no_result,,2,1,0"]
+  })
+}
+
+test "one site's warm-up result is enough for its wafer, even a contact failure" with scenarios {
+  with_two_dies("{header}1,1,0,0,8\n1,2,0,0,1\n", "{header}2,2,1,0,1\n", () => {
+    expect run_command("--warm-up 1 {command}")
+      == CommandResult { stderr: left_out("1 warm-up result") }
+  })
+}
+
+test "a result from outside its site's footprint doesn't show a warm-up" with scenarios {
+  with_two_dies("{header}1,1,1,0,1\n1,2,0,0,1\n", "{header}2,2,1,0,1\n", () => {
+    expect run_command("--warm-up 1 {command}") == CommandResult {
+      exit_code: 4,
+      stderr: "touchdown-merge: 1 conflict, listed in conflicts.csv\n{incomplete}",
+    }
+
+    expect rows("missing") == ["no_warm_up,,,,"]
+  })
+}
