@@ -282,6 +282,11 @@ fn run(options: Options) -> u8 {
     every report.map_csv(wafer) returned _ { owes_nothing(wafer) }
   }
 
+  // With --warm-up, it means that every wafer with a tested die had a warm-up result.
+  claim if result <= 1 {
+    every report.map_csv(wafer) returned _ { not wafer.was_tested_cold() }
+  }
+
   // It also means that no stream was unfinished.
   claim if result <= 1 {
     every input.read_stream(_, _, end_row, _, _) returned is_finished {

@@ -423,6 +423,12 @@ fn model_owed(map: [Cover], dies: [FewDies], all_sent: [Sent]) -> List<Text> {
   lines
 }
 
+fn model_no_warm_up(map: [Cover], all_sent: [Sent], warm_up: FewTouchdowns?) -> List<Text> {
+  last = warm_up else return []
+  first = all_sent.filter(sent => sent.is_covered(map)).map(sent => sent.touchdown).min()
+  if first is some(touchdown) and touchdown > last { ["no_warm_up,,,,"] } else { [] }
+}
+
 fn write_map(map: [Cover]) {
   lines = map.map(row => "{row.die.cells()},{row.site.map(site => "{site.number}") else ""}\n")
   write_file("map", "x,y,site\n" + lines.join(""))
@@ -468,7 +474,8 @@ fn expect_model_merge(
   })
 
   hot = arrived.filter(sent => not sent.is_warm_up(warm_up))
-  expected_missing = unfinished_rows + model_owed(map, dies, hot)
+  expected_missing =
+    unfinished_rows + model_no_warm_up(map, arrived, warm_up) + model_owed(map, dies, hot)
   expected_left_out = arrived.count(sent => sent.is_warm_up(warm_up) and sent.is_covered(map))
     - finals.count(final => final.is_warm_up(warm_up))
 
@@ -525,6 +532,19 @@ test "they match it with a warm-up" (all_sent: List<Sent>, warm_up: FewTouchdown
   })
 
   expect_model_reports(map, all_sent, warm_up)
+}
+
+// Here each site retests all of its dies, so only a missing warm-up leaves the merge incomplete.
+test "they match it with a warm-up when nothing is owed" (
+  map: List<Cover>,
+  all_sent: List<Sent>,
+  warm_up: FewTouchdowns,
+) with scenarios {
+  retests = map.filter_map(row => {
+    Sent { stream: 1, site: try row.site, touchdown: 3, die: row.die, bin: :good }
+  })
+
+  expect_model_reports(map, all_sent + retests, warm_up)
 }
 
 // A stream's writer sends its rows and `end`, unless it dies and so loses its last bytes.
