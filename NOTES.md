@@ -16,7 +16,7 @@ With `--lot`, rules 1 to 10 and 15 hold for each listed wafer, its results and i
 6. No contradiction is hidden: a pass or a hard fail that disagrees with the die's final bin is listed, with both sites and both touchdowns.
 7. The same streams and the same `--warm-up` give the same files, whichever site is faster.
 8. Exit code 0 or 1 means that every site reported on every die that it covers, after any warm-up, and, with `--require-end`, that every stream reached its `end`.
-9. missing.csv lists each owed result and each unfinished stream once, and nothing else, whichever site is faster.
+9. missing.csv lists each owed result, each unfinished stream and a missing warm-up once, and nothing else, whichever site is faster.
 10. A line that was cut off never gives a die a bin.
 11. No wafer's results affect another's reports. A wafer's four reports are, byte for byte and ties included, what a run without `--lot` gives once the other wafers' rows and the `wafer` column are deleted from the streams.
 12. Every count for a lot equals the sum of its wafers' counts.
@@ -24,6 +24,7 @@ With `--lot`, rules 1 to 10 and 15 hold for each listed wafer, its results and i
 14. A lot's reports, and all of its wafers', are saved together or not at all.
 15. No die is shipped on the strength of a warm-up pass.
 16. A merge never saves reports that lack a row because another merge took it.
+17. With `--warm-up`, exit code 0 or 1 means that every wafer with a tested die had a warm-up result.
 
 ## Other rules
 - All the sites share one count of touchdowns on a wafer, and "later" goes by that, never by the order of arrival.
@@ -38,6 +39,7 @@ With `--lot`, rules 1 to 10 and 15 hold for each listed wafer, its results and i
 - A die with only warm-up results is untested, even if one is a hard fail. It has no final bin for them to contradict, so they aren't conflicts.
 - A warm-up hard fail that gives its die a bin still isn't in contacts.csv, and its site still owes a result.
 - The count of warm-up results that were left out has those on dies that their sites cover, even if they're listed as contradictions, but not a hard fail that gives its die a bin. A result from outside its site's footprint is treated the same at any touchdown, so it isn't counted.
+- One warm-up result of any kind, from one site that covers its die, is enough to spare a wafer its `no_warm_up` row.
 - Warm-up rows still count as lines when a tie is broken.
 - Two different passing bins contradict each other, and so do two different hard fails.
 - A row's `site` says whose result it is, so one stream may carry several sites. The same stream can't be given twice.

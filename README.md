@@ -26,11 +26,12 @@ Without `--lot`, a run merges one wafer, and **two wafers' streams can't be told
 3. Otherwise it keeps its latest contact failure. With no results, it's untested.
 
 ## Warm-up touchdowns
-`--warm-up N` leaves out the results whose touchdown number is N or lower, on every wafer. N is a whole number from 0.
+`--warm-up N` leaves out the results whose touchdown number is N or lower, on every wafer. N is a whole number from 0. **It needs touchdowns that restart on each wafer,** since the merger can't know where a wafer began.
 
 - A die gets its bin from its other results. If it has none, it's untested.
 - A site still owes a result for a die on which it has only warm-up results, so a forgotten retest gives exit 4.
 - contacts.csv doesn't count them.
+- A wafer that has results, but none from touchdown N or lower, gets the row `no_warm_up,,,,` in its missing.csv, and so gives exit 4. Only results on dies that their sites cover count for this, and no die's bin changes.
 
 Two things aren't left out:
 
@@ -69,7 +70,7 @@ conflicts.csv has each result that was set aside, and the one that its die kept.
     1,0,contradiction,1,pass,1,3,5,hard_fail,2,1
     0,0,outside_footprint,6,hard_fail,2,4,1,pass,1,2
 
-missing.csv has each unfinished stream, in the command line's order and named as it was given, in a row such as `unfinished,b.csv,,,`. Then it has each result that's still owed, in map.csv's order and then by site. A site owes a result for each die that it covers. Any bin will do, even a contact failure, but another site's result won't, and nor will a warm-up result. If the file has any row, the merge is incomplete, and the other reports are made from the results that did arrive:
+missing.csv has each unfinished stream, in the command line's order and named as it was given, in a row such as `unfinished,b.csv,,,`. Next comes `no_warm_up,,,,` if the wafer [lacks its warm-up](#warm-up-touchdowns). Then it has each result that's still owed, in map.csv's order and then by site. A site owes a result for each die that it covers. Any bin will do, even a contact failure, but another site's result won't, and nor will a warm-up result. If the file has any row, the merge is incomplete, and the other reports are made from the results that did arrive:
 
     reason,stream,site,x,y
     no_result,,2,3,0
@@ -90,7 +91,7 @@ missing.csv has each unfinished stream, in the command line's order and named as
 
 - **FILE** is CSV with the one column `wafer`, and is read as strictly as the map. It lists at least one wafer, and none twice.
 - **An ID** is 1 to 32 ASCII letters, digits, `-` or `_`, other than `all` and `end`. IDs are compared exactly, so `7` isn't `07`.
-- **Every stream** also has a `wafer` column. It may carry its wafers in any order, even interleaved, and touchdown numbers may restart on each. `end` finishes the whole stream.
+- **Every stream** also has a `wafer` column. It may carry its wafers in any order, even interleaved, and touchdown numbers may restart on each. With `--warm-up`, they have to. `end` finishes the whole stream.
 
 Breaking these rules is damage. Everything is saved together or not at all.
 
@@ -142,18 +143,19 @@ The proofs cover how results are merged, and how each report's rows are worked o
 - map.csv has one row for each die, in the map's order, with its x and y and the result that it kept.
 - Each number in summary.csv is the map's own total. It lists each bin that has a die and each site on the map, once and in order, and no others.
 - conflicts.csv lists each result from outside its site's footprint, and each pass or hard fail that disagrees with its die's final bin, even in the warm-up. It lists nothing else. Each is there as often as it arrived, in order, with the right reason and the result that its die kept.
-- missing.csv lists each result that's owed once, in the map's order and then by site, and no other result. That its `unfinished` rows name the right streams is only tested.
-- The same results and the same warm-up give the same map.csv, summary.csv and conflicts.csv, and the same owed results, in whatever order they arrive.
+- missing.csv lists each result that's owed once, in the map's order and then by site, and no other result. It has the `no_warm_up` row just if a warm-up was asked for, a die was tested, and no warm-up result came from a site that covers its die. That its `unfinished` rows name the right streams is only tested.
+- The same results and the same warm-up give the same map.csv, summary.csv and conflicts.csv, and the same `no_warm_up` and `no_result` rows, in whatever order they arrive.
 - No report is written after a read fails on an input that's already open. Refusing one that's missing, damaged or changed is only tested.
 
 **Missing results:**
 - Exit code 0 or 1 means that every site reported on every die that it covers, after any warm-up.
+- With `--warm-up`, it also means that every wafer with a tested die had a warm-up result, from a site that covers that result's die.
 - With `--require-end`, it also means that each stream that was read had an `end` line. Which lines count as `end`, and that all the streams are read, are only tested.
 - A line with no newline never becomes a result. **But a filter such as `grep` adds a newline to a line that was cut off,** so with one between a tester and the merger, bin 17 could be read as bin 1.
 
 **A lot.** All of the above holds for each of its wafers, and:
 - After every result, each wafer has exactly the results that named it, and the rest are strays. None is lost or counted for two wafers.
-- A wafer's map.csv, summary.csv, conflicts.csv and owed results are what it would get if its results were merged alone. That the lines which break ties are numbered the same either way is only tested.
+- A wafer's map.csv, summary.csv, conflicts.csv, and `no_warm_up` and `no_result` rows are what it would get if its results were merged alone. That the lines which break ties are numbered the same either way is only tested.
 - Each number in the lot's summary.csv is the sum of the wafers' totals. It lists each bin that has a die and each site on the map, once and in order.
 - yield.csv has each wafer's own counts, in the lot's order, and then their sums. Each die is in one kind or untested, and each yield is rounded as described.
 - contacts.csv's rows count just the results that arrived from each site for dies that it covers, after any warm-up, and `all` adds them up. That it has every site is only tested.

@@ -141,10 +141,11 @@ pub proof fn wafer_is_as_if_alone(lot: Lot, id: WaferId, alone: Wafer) {
 
   claim report.conflicts_csv(conflicts.list(alone)) == report.conflicts_csv(conflicts.list(wafer))
   claim missing.owed(alone) == missing.owed(wafer)
+  claim alone.was_tested_cold() == wafer.was_tested_cold()
 
   prove differ_only_in_arrival(alone, wafer)
   report.arrival_order_keeps_map_csv(alone, wafer)
   report.arrival_order_keeps_summary_csv(alone, wafer)
   report.arrival_order_keeps_conflicts_csv(alone, wafer)
-  missing.arrival_order_keeps_owed(alone, wafer)
+  missing.arrival_order_keeps_missing(alone, wafer)
 }

@@ -30,6 +30,8 @@ import ./wafer { Wafer }
 // A result for a wafer that isn't listed goes in strays.csv, and gives exit 1 as a conflict does.
 // With --warm-up, a die with only warm-up results is untested, and their sites still owe a result.
 // contacts.csv doesn't count them. They can still be conflicts, and no retest replaces a hard fail.
+// --warm-up needs touchdowns that restart on each wafer.
+// A wafer that has a tested die but no warm-up result gets a no_warm_up row in missing.csv.
 data Options {
   map: cli.File,                // CSV with the columns x,y,site
   streams: Streams,             // CSV files or pipes with the columns site,touchdown,x,y,bin
@@ -90,7 +92,7 @@ fn merge_and_save(options: Options) -> Outcome {
 
   claim if succeeds { report.map_csv returned _ }
   claim if succeeds and result.missing_count <= 0 {
-    every report.map_csv(mapped) returned _ { owes_nothing(mapped) }
+    every report.map_csv(mapped) returned _ { is_complete(mapped) }
   }
 
   claim if succeeds {
@@ -145,6 +147,8 @@ spec fn owes_nothing(wafer: Wafer) -> Bool {
   }
 }
 
+spec fn is_complete(wafer: Wafer) -> Bool { owes_nothing(wafer) and not wafer.was_tested_cold() }
+
 // Whether these are the numbers of rows in a wafer's conflicts.csv and missing.csv.
 spec fn counts_rows(
   conflict_count: Int,
@@ -153,7 +157,8 @@ spec fn counts_rows(
   unfinished: [Text],
 ) -> Bool {
   conflict_count == conflicts.list(wafer).size
-    and missing_count == unfinished.size + missing.owed(wafer).size
+    and missing_count
+      == unfinished.size + (if wafer.was_tested_cold() { 1 } else { 0 }) + missing.owed(wafer).size
 }
 
 // Adds a wafer's four reports, with `prefix` before each name.
@@ -167,7 +172,7 @@ fn save_wafer(
     report.map_csv returned _ and result.missing_count >= unfinished.size
   }
 
-  claim if succeeds and result.missing_count == 0 { owes_nothing(wafer) }
+  claim if succeeds and result.missing_count == 0 { is_complete(wafer) }
   claim if succeeds {
     counts_rows(result.conflict_count, result.missing_count, wafer, unfinished)
   }
@@ -175,6 +180,7 @@ fn save_wafer(
   claim every report.map_csv(mapped) returned _ { identical(mapped, wafer) }
 
   found = conflicts.list(wafer)
+  lacks_warm_up = missing.lacks_warm_up(wafer)
   owed = missing.owed(wafer)
   tree.add_file("{prefix}map.csv", add => add(report.map_csv(wafer)))
   tree.add_file("{prefix}summary.csv", add => add(report.summary_csv(wafer)))
@@ -182,12 +188,12 @@ fn save_wafer(
 
   // A stream's name keeps the bytes that it was given in, even if they aren't UTF-8.
   tree.add_file("{prefix}missing.csv", add => {
-    add(system.raw_name_bytes(report.missing_csv(unfinished, owed)))
+    add(system.raw_name_bytes(report.missing_csv(unfinished, lacks_warm_up, owed)))
   })
 
   Outcome {
     conflict_count: found.size,
-    missing_count: unfinished.size + owed.size,
+    missing_count: unfinished.size + (if lacks_warm_up { 1 } else { 0 }) + owed.size,
     left_out_count: wafer.left_out_count(),
   }
 }
@@ -199,14 +205,14 @@ fn save_lot(edit tree: file_trees.TreeWriter, lot: Lot, unfinished: [Text]) -> O
   }
 
   claim if succeeds and result.missing_count == 0 {
-    every report.map_csv(wafer) returned _ { owes_nothing(wafer) }
+    every report.map_csv(wafer) returned _ { is_complete(wafer) }
   }
 
   claim every report.map_csv(wafer) returned _ { wafer.warm_up == lot.untested.warm_up }
 
   // No listed wafer is left out of that.
   claim if succeeds and result.missing_count == 0 {
-    every _, wafer in lot.wafers { owes_nothing(wafer) }
+    every _, wafer in lot.wafers { is_complete(wafer) }
   }
 
   // The lot's reports have each wafer's own counts, under its ID and in the lot's order.
@@ -242,8 +248,8 @@ fn save_lot(edit tree: file_trees.TreeWriter, lot: Lot, unfinished: [Text]) -> O
       or (report.map_csv returned _
         and tallies.values().sum(each => each.missing) >= unfinished.size)
     invariant if tallies.values().sum(each => each.missing) == 0 {
-      (every report.map_csv(mapped) returned _ { owes_nothing(mapped) })
-        and every other, each in lot.wafers { _rest.has(other) or owes_nothing(each) }
+      (every report.map_csv(mapped) returned _ { is_complete(mapped) })
+        and every other, each in lot.wafers { _rest.has(other) or is_complete(each) }
     }
 
     saved = save_wafer(edit tree, "wafers/{id}/", wafer, unfinished)

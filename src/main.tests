@@ -937,9 +937,11 @@ test "--warm-up 0 leaves out touchdown 0, which is otherwise merged" with scenar
   })
 }
 
-test "nothing is said of a warm-up that has no results" with scenarios {
+test "a warm-up that has no results is missing, even with --warm-up 0" with scenarios {
   with_tool(() => {
-    expect run_command("--warm-up 0 {command}") == CommandResult {}
+    expect run_command("--warm-up 0 {command}")
+      == CommandResult { exit_code: 4, stderr: incomplete }
+    expect rows("missing") == ["no_warm_up,,,,"]
   })
 }
 
@@ -1001,9 +1003,13 @@ test "a warm-up pass adds nothing to a wafer's yield" with scenarios {
 test "a stray is never a warm-up result" with scenarios {
   with_lot(() => {
     write_file("b", "{lot_header}{lot_rows_b}w1,2,0,2,0,1\n")
-    expect run_command("--warm-up 0 {lot_command}")
-      == CommandResult { exit_code: 1, stderr: "touchdown-merge: 1 stray, listed in strays.csv\n" }
+    expect run_command("--warm-up 0 {lot_command}") == CommandResult {
+      exit_code: 4,
+      stderr: "touchdown-merge: 1 stray, listed in strays.csv\n" + incomplete_lot("2 missing rows"),
+    }
+
     expect rows("strays") == ["w1,0,2,2,0,1"]
+    for id in ["W1", "W2"] { expect rows("wafers/{id}/missing") == ["no_warm_up,,,,"] }
   })
 }
 
@@ -1059,5 +1065,19 @@ test "a result from outside its site's footprint doesn't show a warm-up" with sc
     }
 
     expect rows("missing") == ["no_warm_up,,,,"]
+  })
+}
+
+test "a wafer with no tested die isn't said to lack its warm-up" with scenarios {
+  with_tool(() => {
+    sent = "W1,1,1,0,0,1\nW1,1,2,0,0,1\n" + each("", "W2,2,3,0,0,1\n", "W2,1,1,0,0,1\n")
+    expect run_one_die_lot(sent).exit_code == 4
+      and rows("wafers/W2/missing") == ["no_result,,1,0,0"]
+  })
+}
+
+test "the help says what --warm-up needs" with scenarios {
+  with_tool(() => {
+    expect run_command("--help").stdout.contains("touchdowns that restart on each wafer")
   })
 }

@@ -1,4 +1,5 @@
-// What a merge lacks: the streams that are unfinished, and the results that the sites still owe.
+// What a merge lacks: the streams that are unfinished, a wafer's warm-up, and the results that
+// the sites still owe.
 import ./results { Position, Site }
 import ./wafer { Wafer, differ_only_in_arrival }
 
@@ -13,6 +14,16 @@ pub fn unfinished(names: [Text], finished: [Bool]) -> List<Text> {
   }
 
   found
+}
+
+// Whether a wafer was tested without the warm-up that was asked for, as it is if its touchdowns go
+// on from the last wafer's.
+pub fn lacks_warm_up(wafer: Wafer) -> Bool {
+  claim result == wafer.was_tested_cold()
+
+  wafer.warm_up is not none
+    and wafer.dies.all((_, die) => die.warm_ups.is_empty())
+    and wafer.dies.any((_, die) => not die.results.is_empty())
 }
 
 pub data Owed { site: Site, position: Position }
@@ -43,10 +54,11 @@ pub fn owed(wafer: Wafer) -> List<Owed> {
   found
 }
 
-// The same results leave the same ones owed, whichever site is faster.
-pub proof fn arrival_order_keeps_owed(a: Wafer, b: Wafer) {
+// The same results leave the same things missing, whichever site is faster.
+pub proof fn arrival_order_keeps_missing(a: Wafer, b: Wafer) {
   require differ_only_in_arrival(a, b)
   claim owed(a) == owed(b)
+  claim a.was_tested_cold() == b.was_tested_cold()
 
   same_members_sorted(owed(a), owed(b), (one, other) => is_listed_before(a.dies.keys(), one, other))
 }

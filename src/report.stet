@@ -131,10 +131,11 @@ spec fn unfinished_row(name: Text) -> [u8] {
   "unfinished,".bytes + csv.format_cell(name, false, ',') + ",,,\n".bytes
 }
 
-pub fn missing_csv(unfinished: [Text], owed: [Owed]) -> Text {
+pub fn missing_csv(unfinished: [Text], lacks_warm_up: Bool, owed: [Owed]) -> Text {
   claim result.bytes
     == "reason,stream,site,x,y\n".bytes
       + unfinished.flat_map(unfinished_row)
+      + (if lacks_warm_up { "no_warm_up,,,,\n".bytes } else { [] })
       + owed.flat_map(owed_row)
 
   var text = "reason,stream,site,x,y\n"
@@ -142,6 +143,7 @@ pub fn missing_csv(unfinished: [Text], owed: [Owed]) -> Text {
     csv.add_exact_row(edit text, ["unfinished", name, "", "", ""], ',', :lf)
   }
 
+  if lacks_warm_up { text.add("no_warm_up,,,,\n") }
   for each in owed {
     text.add("no_result,,{each.site},{each.position.x},{each.position.y}\n")
   }

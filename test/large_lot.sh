@@ -62,3 +62,11 @@ code=0
 grep -qx 'touchdown-merge: 25 warm-up results left out' err
 cmp merged/yield.csv hot/yield.csv
 sed 's/,0,6000,1000$/,0,5999,999/; s/^all,0,.*/all,0,149975,24975/' merged/contacts.csv | diff - hot/contacts.csv
+
+# If only the first wafer has a result in the warm-up, each of the others lacks one.
+awk -F, '$3 != 0 || $1 == "W1"' site0 > unrestarted
+code=0
+"$PROGRAM" --contact 8 --warm-up 0 --lot lot --out cold map unrestarted site[1-7] 2> err || code=$?
+[ "$code" = 4 ]
+[ "$(cat cold/wafers/*/missing.csv | grep -cx 'no_warm_up,,,,')" = 24 ]
+sed '/^W1,/!s/,0$/,1/; /^all,/s/,1$/,24/' merged/yield.csv | diff - cold/yield.csv
