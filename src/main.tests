@@ -1081,3 +1081,20 @@ test "the help says what --warm-up needs" with scenarios {
     expect run_command("--help").stdout.contains("touchdowns that restart on each wafer")
   })
 }
+
+test "a second --warm-up, --lot or --out is refused" with scenarios {
+  with_tool(() => {
+    write_file("map", "x,y,site\n0,0,1\n")
+    write_file("a", "{header}1,1,0,0,1\n")
+    write_file("b", "{lot_header}W1,1,1,0,0,1\n")
+    write_file("lot", "wafer\nW1\nW2\n")
+    write_file("other", "wafer\nW1\n")
+    (name, arguments) = each(
+      ("--warm-up", "--warm-up 2 --warm-up 0 --out out map a"),
+      ("--lot", "--lot lot --lot other --out out map b"),
+      ("--out", "--out out -o next map a"),
+    )
+    outcome = run_command("--contact 8 {arguments}")
+    expect outcome.exit_code == 2 and outcome.stderr.contains("{name} was given twice")
+  })
+}
