@@ -25,6 +25,7 @@ With `--lot`, rules 1 to 10 and 15 hold for each listed wafer, its results and i
 15. No die is shipped on the strength of a warm-up pass.
 16. A merge never saves reports that lack a row because another merge took it.
 17. With `--warm-up`, exit code 0 or 1 means that every wafer with a tested die had a warm-up result.
+18. No option's value is silently replaced by another.
 
 ## Other rules
 - All the sites share one count of touchdowns on a wafer, and "later" goes by that, never by the order of arrival.

@@ -5,7 +5,7 @@ Merges the results that several probe sites stream for one wafer, or for [a whol
     stet release -o out/touchdown-merge
     out/touchdown-merge --contact 8 --out merged example/map.csv example/site1.csv example/site2.csv
 
-`--contact BIN` names a bin that means a contact failure, and `--pass BIN` one that means a good die (bin 1 if you name none). Both can be repeated. Every other bin is a hard fail.
+`--contact BIN` names a bin that means a contact failure, and `--pass BIN` one that means a good die (bin 1 if you name none). Both can be repeated. Every other bin is a hard fail. A second `--warm-up`, `--lot` or `--out` gives exit 2, even with the same value.
 
 ## Input
 - **The wafer map** is CSV with the columns `x,y,site`. A die has a row for each site that covers it, or one row with an empty site if none does.

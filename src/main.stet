@@ -337,7 +337,9 @@ fn run(options: Options) -> u8 {
 }
 
 fn main() -> u8 {
-  options = cli.read<Options>("touchdown-merge") catch e { return cli.report(e) }
+  options = cli.read<Options>("touchdown-merge", reject_repeats: true) catch e {
+    return cli.report(e)
+  }
 
   // A signal cancels the merge, which then removes its unfinished folder.
   (exit_code, received) = sockets.until_signal([:int, :term, :hup], 5s, () => run(options))

@@ -1098,3 +1098,20 @@ test "a second --warm-up, --lot or --out is refused" with scenarios {
     expect outcome.exit_code == 2 and outcome.stderr.contains("{name} was given twice")
   })
 }
+
+test "a repeat is refused before any stream is read, even with the same value" with scenarios {
+  with_lot(() => {
+    write_file("b", "damaged\n")
+    (name, value) = each(("--warm-up", "1"), ("--lot", "lot"), ("--out", "out"))
+    again = name + each(" ", "=") + value
+    expect_refusal("--warm-up 1 {lot_command} {again}", 2, "{name} was given twice (see --help)")
+  })
+}
+
+test "the other options may be repeated" with scenarios {
+  with_lot(() => {
+    again = each("--require-end", "--contact 8", "--pass 1")
+    expect run_command("--require-end --pass 1 {lot_command} {again}") == CommandResult {}
+    expect_reports_of_plain_lot()
+  })
+}
