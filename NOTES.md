@@ -43,7 +43,7 @@ With `--lot`, rules 1 to 10 and 15 hold for each listed wafer, its results and i
 - One warm-up result of any kind, from one site that covers its die, is enough to spare a wafer its `no_warm_up` row.
 - Warm-up rows still count as lines when a tie is broken.
 - Two different passing bins contradict each other, and so do two different hard fails.
-- A row's `site` says whose result it is, so one stream may carry several sites. The same stream can't be given twice.
+- A row's `site` says whose result it is, whichever stream carries it. The same stream can't be given twice.
 - Sites, touchdowns and bins are whole numbers from 0. Coordinates may be negative. A number may be padded, or be written as in +5 or 5.0.
 - An input needs its header, with exactly its columns in any order. Blank lines are skipped, and a line may be as long as the CSV library's limit of 1 MiB.
 - One damaged line ends the merge with nothing saved, since it could have been a hard fail. So does a read that fails. A last line with no newline is damage too, since bin 17 could have been cut to bin 1, unless it's in a stream that `--require-end` lists as unfinished.

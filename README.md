@@ -11,6 +11,7 @@ Merges the results that several probe sites stream for one wafer, or for [a whol
 - **The wafer map** is CSV with the columns `x,y,site`. A die has a row for each site that covers it, or one row with an empty site if none does.
 - **A stream** is CSV with the columns `site,touchdown,x,y,bin`. A higher touchdown number is later. Use a pipe for a site that's still testing. A plain file is read once, without waiting for more: it's refused if it changes during that read, and anything that's added afterward is missed.
 - **A stream's last row** may be a line that's exactly `end`. Only blank lines may follow it, and the map has no such row.
+- **A stream may carry several sites, but needs a single writer.** If two programs write to one pipe, one's `end` hides the other's death, and a bad die can keep its earlier pass, even with `--require-end`.
 
 With `--require-end`, a stream that stops before a whole `end` line is unfinished, even if it stops before its header or partway through a line. Its whole rows are merged, and a line that was cut off is dropped. Without the option, a stream with no header or with a cut line is refused, and one that stops between two lines looks finished. **So without `--require-end`, a lost retest goes unnoticed,** and a bad die can keep its earlier pass.
 

@@ -23,6 +23,7 @@ import ./wafer { Wafer }
 // A bin that is neither --pass nor --contact is a hard fail.
 // Each site owes a result for each die that it covers. missing.csv lists what didn't arrive.
 // A stream may finish with a line that is exactly `end`.
+// A stream may carry several sites, but needs a single writer, since one `end` finishes them all.
 // Exits with 0 if there are no conflicts, 1 if there are, 2 for bad input, and 3 if it can't save.
 // If missing.csv has a row, the merge is incomplete, and it exits with 4 in place of 0 or 1.
 // With --lot, it merges a whole lot on the one map, and each stream also has a wafer column.

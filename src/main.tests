@@ -1115,3 +1115,14 @@ test "the other options may be repeated" with scenarios {
     expect_reports_of_plain_lot()
   })
 }
+
+// The rows can't show that site 1 had a writer of its own, which died before its retest.
+test "one `end` finishes every site in its stream, so the help asks for a single writer"
+    with scenarios {
+  with_two_dies("{header}1,1,0,0,1\n2,1,1,0,1\nend\n", "", () => {
+    expect run_command("--contact 8 --require-end --out out map a") == CommandResult {}
+    expect rows("map") == ["0,0,1,pass,1,1", "1,0,1,pass,2,1"]
+    expect run_command("--help").stdout
+      .contains("may carry several sites, but needs a single writer")
+  })
+}
