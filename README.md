@@ -15,7 +15,9 @@ Merges the results that several probe sites stream for one wafer, or for [a whol
 
 With `--require-end`, a stream that stops before a whole `end` line is unfinished, even if it stops before its header or partway through a line. Its whole rows are merged, and a line that was cut off is dropped. Without the option, a stream with no header or with a cut line is refused, and one that stops between two lines looks finished. **So without `--require-end`, a lost retest goes unnoticed,** and a bad die can keep its earlier pass.
 
-Any other damage, a failed read, or a file that changes as it's read saves nothing, not even the other streams' results. A pipe can't be read again, so **keep a copy of each pipe,** as in `tester | tee -p site1.csv > site1.pipe`.
+Any other damage, a failed read, or a file that changes as it's read saves nothing, not even the other streams' results. A pipe can't be read again, so **keep a copy of each pipe:**
+
+    tester | tee -p site1.csv > site1.pipe
 
 A pipe that another merge is reading is refused at once, with exit 2, and the other merge carries on undisturbed. A merge that has ended, even by a kill, keeps nobody out, and two merges may read the same plain file. **Any other program that reads the pipe, such as `cat`, still takes rows from the merge,** which may not notice.
 
