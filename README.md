@@ -15,9 +15,14 @@ Merges the results that several probe sites stream for one wafer, or for [a whol
 
 With `--require-end`, a stream that stops before a whole `end` line is unfinished, even if it stops before its header or partway through a line. Its whole rows are merged, and a line that was cut off is dropped. Without the option, a stream with no header or with a cut line is refused, and one that stops between two lines looks finished. **So without `--require-end`, a lost retest goes unnoticed,** and a bad die can keep its earlier pass.
 
-Any other damage, a failed read, or a file that changes as it's read saves nothing, not even the other streams' results. A pipe can't be read again, so **keep a copy of each pipe:**
+Any other damage, a failed read, or a file that changes as it's read saves nothing, not even the other streams' results. A pipe can't be read again, so **keep a copy of each pipe.** Have the tester write the copy, and feed the pipe from that with GNU `tail`:
 
-    tester | tee -p site1.csv > site1.pipe
+    : > site1.csv
+    tester >> site1.csv & pid=$!
+    tail -c +1 -f --pid=$pid site1.csv > site1.pipe &
+    wait $pid
+
+The tester never waits for the merger, so it finishes and its copy is whole even if the merger stops or never starts. A merger that's running gets every row. If none has opened the pipe, the `tail` job goes on waiting, and gives this run's rows to the next merge that does. **So if no merge is coming for this run, end that job with `kill $!`,** or make a new pipe for the next run.
 
 A pipe that another merge is reading is refused at once, with exit 2, and the other merge carries on undisturbed. A merge that has ended, even by a kill, keeps nobody out, and two merges may read the same plain file. **Any other program that reads the pipe, such as `cat`, still takes rows from the merge,** which may not notice.
 
@@ -173,6 +178,7 @@ The proofs cover how results are merged, and how each report's rows are worked o
 - The rest of what the exit codes mean, such as that a conflict or a stray never gives exit 0.
 - That a wafer's or a lot's reports appear together or not at all, through a kill, a power loss or a failing disk, and that a second merge into the same folder doesn't mix with the first.
 - That two merges never share a pipe. On real pipes, a second merge arrives at every byte of a stream, and several start at once.
+- That the commands above for keeping a copy work as they're shown, whether the merger runs, starts late, pauses, stops or never starts.
 - That a silent site holds up no other, on 200 real pipes, and that Ctrl-C, SIGTERM and a hang-up save nothing.
 - A wafer of a million dies from 64 sites. Measured by hand, it takes about 2 seconds and 280 MB.
 - A lot of 25 wafers with 40,000 dies each, from 8 sites. Measured by hand, it takes about 2 seconds and 270 MB.
