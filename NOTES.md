@@ -1,9 +1,7 @@
 # Notes
 
 ## Open questions about the spec
-The ticket for `--warm-up` leaves every warm-up result out of the merge. On some inputs that would break rule 4, 5 or 6, which it doesn't name, so there the rule is kept.
-- **Should a retest clear a warm-up hard fail?** Today it doesn't (rule 4): once the die has a result from after the warm-up, it keeps that hard fail. If a cold card can fail a good die, that die is scrapped.
-- **Should conflicts.csv leave out warm-up results?** Today it lists one that's outside its site's footprint (rule 5), and a pass or a hard fail that disagrees with its die's final bin (rule 6). So a die that passes in the warm-up and fails its retest gives exit 1.
+None.
 
 ## Rules that must always hold
 With `--lot`, rules 1 to 10 and 15 hold for each listed wafer, its results and its reports.
@@ -11,9 +9,9 @@ With `--lot`, rules 1 to 10 and 15 hold for each listed wafer, its results and i
 1. At every step of the merge, each die on the map has exactly one final bin, or is untested.
 2. At every step, the summary's counts equal the map's totals.
 3. A die's final bin is one that was really reported for that die.
-4. A later retest replaces a contact failure, but never a hard fail. A die that one of its own sites failed hard is never shipped as good.
-5. A result from a site whose footprint doesn't cover the die never changes the map, and is always listed as a conflict.
-6. No contradiction is hidden: a pass or a hard fail that disagrees with the die's final bin is listed, with both sites and both touchdowns.
+4. A later retest replaces a contact failure, but never a hard fail, even one from the warm-up. A die that one of its own sites failed hard is never shipped as good.
+5. A result from a site whose footprint doesn't cover the die never changes the map, and is always listed as a conflict, even in the warm-up.
+6. No contradiction is hidden: a pass or a hard fail that disagrees with the die's final bin is listed, with both sites and both touchdowns, even if it's from the warm-up.
 7. The same streams and the same `--warm-up` give the same files, whichever site is faster.
 8. Exit code 0 or 1 means that every site reported on every die that it covers, after any warm-up, and, with `--require-end`, that every stream reached its `end`.
 9. missing.csv lists each owed result, each unfinished stream and a missing warm-up once, and nothing else, whichever site is faster.
