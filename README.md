@@ -22,7 +22,7 @@ Any other damage, a failed read, or a file that changes as it's read saves nothi
     tail -c +1 -f --pid=$pid site1.csv > site1.pipe &
     wait $pid
 
-The tester never waits for the merger, so it finishes and its copy is whole even if the merger stops or never starts. A merger that's running gets every row. If none has opened the pipe, the `tail` job goes on waiting, and gives this run's rows to the next merge that does. **So if no merge is coming for this run, end that job with `kill $!`,** or make a new pipe for the next run.
+The tester never waits for the merger, so it finishes and its copy is whole even if the merger stops or never starts. A merger that's running gets every row. If none has opened the pipe, the `tail` job goes on waiting, and gives this run's rows to the next merge that does. **So make a new pipe for each run,** and if no merge is coming, end that job with `kill $!`.
 
 A pipe that another merge is reading is refused at once, with exit 2, and the other merge carries on undisturbed. A merge that has ended, even by a kill, keeps nobody out, and two merges may read the same plain file. **Any other program that reads the pipe, such as `cat`, still takes rows from the merge,** which may not notice.
 

@@ -28,7 +28,7 @@ mkfifo site1.pipe
 # Runs the commands, and notes any job that they leave behind.
 run_tester() { timeout 20 sh -c '. ./keep_copy; echo $! > job'; }
 
-# The job may take a moment to die, so the next run gets a new pipe.
+# Clears up after a run that no merger read to its end, as README.md says to.
 end_job() {
   kill $(cat job) 2> err || true
   rm site1.pipe
@@ -94,7 +94,7 @@ for event in is_killed refuses runs starts pauses; do
   wait $testing
   expect_whole_copy
   case $event in
-    is_killed) end_job ;;
+    is_killed | refuses) end_job ;;
     runs | starts) expect_every_row ;;
     pauses) kill -CONT $merger; expect_every_row ;;
   esac
