@@ -6,6 +6,11 @@ import server/scenarios {
 const header = "site,touchdown,x,y,bin\n"
 const command = "--contact 8 --out out map a b"
 
+// Runs a test's commands on a machine that has just these files.
+fn with_files(files: [(Str, [u8])], scene: fn()) {
+  scenarios.run(main, autostart: false, files: files, scene)
+}
+
 // Runs a test's commands on a machine with a map and two streams that neither conflict nor leave a
 // result owed.
 fn with_tool(scene: fn()) {
@@ -14,7 +19,7 @@ fn with_tool(scene: fn()) {
     ("a", "site,touchdown,x,y,bin\n1,1,0,0,1\n1,2,1,0,8\n"),
     ("b", "site,touchdown,x,y,bin\n2,3,1,0,2\n"),
   ]
-  scenarios.run(main, autostart: false, files: files, scene)
+  with_files(files, scene)
 }
 
 // Returns the lines of a report that follow its header.
@@ -1124,5 +1129,85 @@ test "one `end` finishes every site in its stream, so the help asks for a single
     expect rows("map") == ["0,0,1,pass,1,1", "1,0,1,pass,2,1"]
     expect run_command("--help").stdout
       .contains("may carry several sites, but needs a single writer")
+  })
+}
+
+const one_die_map = "x,y,site\n0,0,1\n"
+const one_conflict = "touchdown-merge: 1 conflict, listed in conflicts.csv\n"
+
+test "every --pass and every --contact counts" with scenarios {
+  a = "{header}1,1,0,0,1\n1,1,1,0,9\n1,2,1,0,2\n1,3,1,0,3\n"
+  with_files([("map", "x,y,site\n0,0,1\n1,0,1\n"), ("a", a)], () => {
+    expect run_command("--pass 2 --pass 3 --contact 8 --contact 9 --out out map a")
+      == CommandResult { exit_code: 1, stderr: one_conflict }
+    expect rows("map") == ["0,0,1,hard_fail,1,1", "1,0,2,pass,1,2"]
+  })
+}
+
+test "columns are found by their names, so x and y aren't swapped" with scenarios {
+  a = "bin,y,x,touchdown,site\r\n\r\n\"1\",-2,-1,1,0\r\n5,-1,-2,2,0\r\n"
+  with_files([("map", "site,y,x\r\n0,-2,-1\r\n"), ("a", a)], () => {
+    expect run_command("--contact 8 --out out map a")
+      == CommandResult { exit_code: 1, stderr: one_conflict }
+    expect rows("map") == ["-1,-2,1,pass,0,1"]
+    expect rows("conflicts") == ["-2,-1,not_on_map,5,hard_fail,0,2,,,,"]
+  })
+}
+
+test "a warm-up hard fail that its die keeps isn't counted as left out" with scenarios {
+  with_files([("map", one_die_map), ("a", "{header}1,1,0,0,5\n1,3,0,0,1\n")], () => {
+    expect run_command("--contact 8 --warm-up 2 --out out map a")
+      == CommandResult { exit_code: 1, stderr: one_conflict }
+    expect rows("map") == ["0,0,5,hard_fail,1,1"]
+  })
+}
+
+test "a lot's messages give the warm-up, conflicts, strays and missing rows, in that order"
+    with scenarios {
+  a = "{lot_header}W1,1,1,0,0,8\nW1,1,2,0,0,1\nW1,1,3,0,0,5\nW3,1,2,0,0,1\nend\n"
+  with_files([("lot", "wafer\nW1\nW2\n"), ("map", one_die_map), ("a", a)], () => {
+    expect run_command("--contact 8 --require-end --warm-up 1 --lot lot --out out map a")
+      == CommandResult {
+        exit_code: 4,
+        stderr: left_out("1 warm-up result")
+          + "touchdown-merge: 1 conflict, listed in wafers/*/conflicts.csv\n"
+          + "touchdown-merge: 1 stray, listed in strays.csv\n"
+          + incomplete_lot("1 missing row"),
+      }
+
+    expect rows("yield").last() == "all,2,0,1,0,1,0.00,1,1"
+  })
+}
+
+test "a bin that's both --pass and --contact saves nothing" with scenarios {
+  with_files([("map", one_die_map), ("a", "{header}1,1,0,0,8\n")], () => {
+    expect_refusal(
+      "--pass 8 --contact 8 --out out map a",
+      2,
+      "a bin can't be both --pass and --contact (see --help)",
+    )
+  })
+}
+
+test "a stream that's given twice saves nothing" with scenarios {
+  with_files([("map", one_die_map), ("a", "{header}1,1,0,0,1\n")], () => {
+    expect_refusal("--contact 8 --out out map a ./a", 2, "./a: this stream was given twice")
+  })
+}
+
+test "without --require-end, a line that was cut off saves nothing" with scenarios {
+  with_files([("map", one_die_map), ("a", "{header}1,1,0,0,1")], () => {
+    expect_refusal(
+      "--contact 8 --out out map a",
+      2,
+      "a: line 2: it doesn't end with a newline, so it may have been cut off",
+    )
+  })
+}
+
+test "an output folder that exists is left as it was" with scenarios {
+  with_files([("map", one_die_map), ("a", "damaged\n"), ("out/notes.txt", "mine\n")], () => {
+    expect_refusal("--contact 8 --out out map a", 3, `can't save: "out": it already exists`)
+    expect read_file("out/notes.txt") == "mine\n"
   })
 }
