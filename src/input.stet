@@ -1,4 +1,5 @@
 // Reads the wafer map, the list of a lot's wafers and the sites' streams, which are all CSV.
+import cli
 import csv
 import io
 import streams
@@ -275,5 +276,24 @@ fn parse_line<T: csv.Csv + Owned>(edit rows: csv.LineReader, line: [u8]) -> T? f
 fn check_header(names: [Text], expected: [Text]) {
   if names.sorted() != expected.sorted() {
     fail BadInput { message: "the header has to be {expected.join(",")}, in any order" }
+  }
+}
+
+// Two readers of one pipe would each get a part of its lines.
+pub fn check_distinct(streams: [cli.File]) fails BadInput {
+  // A probe card may have thousands of sites, so the disk is asked about each stream only once.
+  claim io.stat.calls.size <= streams.size
+  claim never uses files except [io.stat]
+
+  var seen = Set<(Int, Int)>()
+  for stream in streams {
+    found = io.stat(stream.path()) catch e { fail BadInput { message: e.unquoted() } }
+    stat = found else continue  // A missing stream is reported when it's opened.
+    identity = (stat.device, stat.inode)
+    if seen.has(identity) {
+      fail BadInput { message: "{stream.text()}: this stream was given twice" }
+    }
+
+    seen.add(identity)
   }
 }

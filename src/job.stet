@@ -1,0 +1,70 @@
+// One run's work, from reading the wafer map to saving the folder of reports.
+import file_trees
+import io
+import system
+import ./input { Arrival, BinPlan, EndRow, Scope }
+import ./lot { Lot }
+import ./merge
+import ./missing
+import ./options { Options }
+import ./outcome { Outcome }
+import ./report
+import ./save { is_complete, save_lot, save_wafer }
+
+// The folder appears with all its files or not at all.
+pub fn merge_and_save(options: Options) -> Outcome {
+  // No report is written after a read has failed, since what it missed could be a hard fail.
+  claim before file_trees.TreeWriter.add_file {
+    merge.run returned _ and io.Reader.next never failed
+  }
+
+  claim if succeeds { report.map_csv returned _ }
+  claim if succeeds and result.missing_count <= 0 {
+    every report.map_csv(mapped) returned _ { is_complete(mapped) }
+  }
+
+  claim if succeeds {
+    every report.map_csv(mapped) returned _ { mapped.warm_up == options.warm_up }
+  }
+
+  input.check_distinct(options.streams)
+  var wafer = input.read_map(options.map.path(), options.warm_up), outcome = Outcome {}
+  ids = options.lot.map(file => input.read_lot(file.path()))
+
+  // A pipe can't be read again, so the folder is claimed before the streams are touched.
+  tree_options = system.TreeOptions {
+    max_total_bytes: system.no_limit,
+    max_entries: system.no_limit,
+    mode: 0o666,
+  }
+
+  file_trees.save_tree_with(options.out.path(), tree_options, tree => {
+    if ids is some(listed) {
+      var lot = Lot.new(listed, wafer)
+      unfinished = merge_streams(options, :whole_lot, new => {
+        lot.apply(new.wafer else panic("a lot's results name their wafers"), new.result)
+      })
+
+      outcome = save_lot(edit tree, lot, unfinished)
+    } else {
+      unfinished = merge_streams(options, :one_wafer, new => wafer.apply(new.result))
+      outcome = save_wafer(edit tree, "", wafer, unfinished)
+    }
+  })
+
+  outcome
+}
+
+// Calls `apply` with every result, and returns the names of the streams that are unfinished.
+fn merge_streams(options: Options, scope: Scope, apply: fn(Arrival)) -> List<Text> {
+  claim if succeeds and result.is_empty() {
+    every input.read_stream(_, _, asked, _, _) returned is_finished {
+      is_finished and (asked is :required) == options.require_end
+    }
+  }
+
+  plan = BinPlan { pass: options.pass, contact: options.contact }
+  end_row: EndRow = if options.require_end { :required } else { :optional }
+  finished = merge.run(options.streams.map(stream => stream.path()), plan, end_row, scope, apply)
+  missing.unfinished(options.streams.map(stream => copy stream.text()), finished)
+}
