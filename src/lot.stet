@@ -141,7 +141,7 @@ pub proof fn wafer_is_as_if_alone(lot: Lot, id: WaferId, alone: Wafer) {
 
   claim report.conflicts_csv(conflicts.list(alone)) == report.conflicts_csv(conflicts.list(wafer))
   claim missing.owed(alone) == missing.owed(wafer)
-  claim alone.was_tested_cold() == wafer.was_tested_cold()
+  claim alone.lacks_warm_up() == wafer.lacks_warm_up()
 
   prove differ_only_in_arrival(alone, wafer)
   report.arrival_order_keeps_map_csv(alone, wafer)

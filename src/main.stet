@@ -31,7 +31,7 @@ fn run(options: Options) -> u8 {
 
   // With --warm-up, it means that every wafer with a tested die had a warm-up result.
   claim if result <= 1 {
-    every report.map_csv(wafer) returned _ { not wafer.was_tested_cold() }
+    every report.map_csv(wafer) returned _ { not wafer.lacks_warm_up() }
   }
 
   // It also means that no stream was unfinished.

@@ -3,6 +3,22 @@
 import ./results { Position, Site }
 import ./wafer { Wafer, differ_only_in_arrival }
 
+// All that one wafer lacks, in the order of its missing.csv.
+pub data Missing { unfinished: [Text], lacks_warm_up: Bool, owed: List<Owed> }
+
+// `unfinished` names the run's unfinished streams, any of which could have had more for the wafer.
+pub fn Missing.of_wafer(wafer: Wafer, unfinished: [Text]) -> Missing {
+  claim result.unfinished == unfinished
+    and result.lacks_warm_up == wafer.lacks_warm_up()
+    and result.owed == owed(wafer)
+
+  Missing { unfinished, lacks_warm_up: lacks_warm_up(wafer), owed: owed(wafer) }
+}
+
+pub fn Missing.row_count(self) -> Int {
+  @unfinished.size + (if @lacks_warm_up { 1 } else { 0 }) + @owed.size
+}
+
 // Returns the names of the unfinished streams, in order. `finished` has an answer for each name.
 pub fn unfinished(names: [Text], finished: [Bool]) -> List<Text> {
   require names.size == finished.size
@@ -18,8 +34,8 @@ pub fn unfinished(names: [Text], finished: [Bool]) -> List<Text> {
 
 // Whether a wafer was tested without the warm-up that was asked for, as it is if its touchdowns go
 // on from the last wafer's.
-pub fn lacks_warm_up(wafer: Wafer) -> Bool {
-  claim result == wafer.was_tested_cold()
+fn lacks_warm_up(wafer: Wafer) -> Bool {
+  claim result == wafer.lacks_warm_up()
 
   wafer.warm_up is not none
     and wafer.dies.all((_, die) => die.warm_ups.is_empty())
@@ -58,7 +74,7 @@ pub fn owed(wafer: Wafer) -> List<Owed> {
 pub proof fn arrival_order_keeps_missing(a: Wafer, b: Wafer) {
   require differ_only_in_arrival(a, b)
   claim owed(a) == owed(b)
-  claim a.was_tested_cold() == b.was_tested_cold()
+  claim a.lacks_warm_up() == b.lacks_warm_up()
 
   same_members_sorted(owed(a), owed(b), (one, other) => is_listed_before(a.dies.keys(), one, other))
 }

@@ -2,7 +2,7 @@
 // cell is a number or a fixed word.
 import csv
 import ./conflicts { Conflict }
-import ./missing { Owed }
+import ./missing { Missing, Owed }
 import ./results { Bin, Position, Result, Site }
 import ./wafer {
   Group, Wafer, arrival_order_keeps_bins, arrival_order_keeps_map, arrival_order_keeps_sites,
@@ -131,20 +131,20 @@ spec fn unfinished_row(name: Text) -> [u8] {
   "unfinished,".bytes + csv.format_cell(name, false, ',') + ",,,\n".bytes
 }
 
-pub fn missing_csv(unfinished: [Text], lacks_warm_up: Bool, owed: [Owed]) -> Text {
+pub fn missing_csv(lacking: Missing) -> Text {
   claim result.bytes
     == "reason,stream,site,x,y\n".bytes
-      + unfinished.flat_map(unfinished_row)
-      + (if lacks_warm_up { "no_warm_up,,,,\n".bytes } else { [] })
-      + owed.flat_map(owed_row)
+      + lacking.unfinished.flat_map(unfinished_row)
+      + (if lacking.lacks_warm_up { "no_warm_up,,,,\n".bytes } else { [] })
+      + lacking.owed.flat_map(owed_row)
 
   var text = "reason,stream,site,x,y\n"
-  for name in unfinished {
+  for name in lacking.unfinished {
     csv.add_exact_row(edit text, ["unfinished", name, "", "", ""], ',', :lf)
   }
 
-  if lacks_warm_up { text.add("no_warm_up,,,,\n") }
-  for each in owed {
+  if lacking.lacks_warm_up { text.add("no_warm_up,,,,\n") }
+  for each in lacking.owed {
     text.add("no_result,,{each.site},{each.position.x},{each.position.y}\n")
   }
 

@@ -39,6 +39,19 @@ test "a site that sent nothing is still in the summary" {
     == "site,bin,kind,dies\nall,,untested,4\nall,,total,4\n1,,total,0\n2,,total,0\n"
 }
 
+test "missing.csv has a row for each thing that a wafer lacks" {
+  lacking = Missing.of_wafer(wafer_after([result(1, 2, 1, 1)], warm_up: 1), ["b"])
+  expect lacking.row_count() == 5
+  expect missing_csv(lacking).lines() == [
+    "reason,stream,site,x,y",
+    "unfinished,b,,,",
+    "no_warm_up,,,,",
+    "no_result,,1,0,0",
+    "no_result,,2,1,0",
+    "no_result,,2,2,0",
+  ]
+}
+
 test "a conflict names both sites and both touchdowns" {
   expect conflicts_csv(conflicts.list(merged())).lines() == [
     "x,y,reason,bin,kind,site,touchdown,kept_bin,kept_kind,kept_site,kept_touchdown",

@@ -5,7 +5,7 @@ import ./conflicts
 import ./contacts { SiteContacts }
 import ./lot { Lot }
 import ./lot_report
-import ./missing
+import ./missing { Missing }
 import ./outcome { Outcome }
 import ./report
 import ./results { WaferId }
@@ -18,9 +18,7 @@ pub spec fn owes_nothing(wafer: Wafer) -> Bool {
   }
 }
 
-pub spec fn is_complete(wafer: Wafer) -> Bool {
-  owes_nothing(wafer) and not wafer.was_tested_cold()
-}
+pub spec fn is_complete(wafer: Wafer) -> Bool { owes_nothing(wafer) and not wafer.lacks_warm_up() }
 
 // Whether these are the numbers of rows in a wafer's conflicts.csv and missing.csv.
 spec fn counts_rows(
@@ -31,7 +29,7 @@ spec fn counts_rows(
 ) -> Bool {
   conflict_count == conflicts.list(wafer).size
     and missing_count
-      == unfinished.size + (if wafer.was_tested_cold() { 1 } else { 0 }) + missing.owed(wafer).size
+      == unfinished.size + (if wafer.lacks_warm_up() { 1 } else { 0 }) + missing.owed(wafer).size
 }
 
 // Adds a wafer's four reports, with `prefix` before each name.
@@ -53,20 +51,20 @@ pub fn save_wafer(
   claim every report.map_csv(mapped) returned _ { identical(mapped, wafer) }
 
   found = conflicts.list(wafer)
-  lacks_warm_up = missing.lacks_warm_up(wafer)
-  owed = missing.owed(wafer)
+  lacking = Missing.of_wafer(wafer, unfinished)
   tree.add_file("{prefix}map.csv", add => add(report.map_csv(wafer)))
   tree.add_file("{prefix}summary.csv", add => add(report.summary_csv(wafer)))
   tree.add_file("{prefix}conflicts.csv", add => add(report.conflicts_csv(found)))
 
   // A stream's name keeps the bytes that it was given in, even if they aren't UTF-8.
-  tree.add_file("{prefix}missing.csv", add => {
-    add(system.raw_name_bytes(report.missing_csv(unfinished, lacks_warm_up, owed)))
-  })
+  tree.add_file(
+    "{prefix}missing.csv",
+    add => add(system.raw_name_bytes(report.missing_csv(lacking))),
+  )
 
   Outcome {
     conflict_count: found.size,
-    missing_count: unfinished.size + (if lacks_warm_up { 1 } else { 0 }) + owed.size,
+    missing_count: lacking.row_count(),
     left_out_count: wafer.left_out_count(),
   }
 }

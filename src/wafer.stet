@@ -67,8 +67,9 @@ pub spec fn Wafer.is_owed(self, site: Site, position: Position) -> Bool {
 }
 
 // Whether a warm-up was asked for and a die was tested, though no site reported on any of its dies
-// in the warm-up. Then the wafer's first touchdowns may have been merged.
-pub spec fn Wafer.was_tested_cold(self) -> Bool {
+// in the warm-up. Then the wafer's first touchdowns may have been merged. This is the spec of
+// `missing.lacks_warm_up`.
+pub spec fn Wafer.lacks_warm_up(self) -> Bool {
   @warm_up is not none
     and (any _, die in @dies { die.kept is not none })
     and not any each in @arrived { is_covered(@dies, each) and is_warm_up(each, @warm_up) }
