@@ -19,7 +19,7 @@ pub fn merge_and_save(options: Options) -> Outcome {
   }
 
   claim if succeeds { report.map_csv returned _ }
-  claim if succeeds and result.missing_count <= 0 {
+  claim if succeeds and result.rows.missing == 0 {
     every report.map_csv(mapped) returned _ { is_complete(mapped) }
   }
 
@@ -45,10 +45,12 @@ pub fn merge_and_save(options: Options) -> Outcome {
         lot.apply(new.wafer else panic("a lot's results name their wafers"), new.result)
       })
 
-      outcome = save_lot(edit tree, lot, unfinished)
+      rows = save_lot(edit tree, lot, unfinished)
+      outcome = Outcome { rows, stray_count: lot.strays.size, left_out_count: lot.left_out_count() }
     } else {
       unfinished = merge_streams(options, :one_wafer, new => wafer.apply(new.result))
-      outcome = save_wafer(edit tree, "", wafer, unfinished)
+      rows = save_wafer(edit tree, "", wafer, unfinished)
+      outcome = Outcome { rows, left_out_count: wafer.left_out_count() }
     }
   })
 

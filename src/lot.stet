@@ -91,6 +91,8 @@ pub fn Lot.die_count(self) -> Int {
   Int(maps.sum(@wafers, wafer => wafer.dies.size))
 }
 
+pub fn Lot.left_out_count(self) -> Int { Int(maps.sum(@wafers, wafer => wafer.left_out_count())) }
+
 // Returns the bins that hold a die of any wafer, once each and in the order of their numbers.
 pub fn Lot.bins(self) -> List<Bin> {
   claim every bin: Bin {

@@ -30,7 +30,7 @@ pub fn summary_csv(lot: Lot) -> Text {
 spec fn yield_row(label: Str, tally: Tally) -> [u8] {
   "{label},{tally.dies},{tally.pass},{tally.hard_fail},{tally.contact},{tally.untested},".bytes
     + percent_cell(tally.yield_hundredths())
-    + ",{tally.conflicts},{tally.missing}\n".bytes
+    + ",{tally.rows.conflicts},{tally.rows.missing}\n".bytes
 }
 
 spec fn percent_cell(hundredths: Int?) -> [u8] {
@@ -52,9 +52,9 @@ pub fn yield_csv(tallies: Map<WaferId, Tally>) -> Text {
 fn yield_line(label: Str, tally: Tally) -> Text {
   claim result.bytes == yield_row(label, tally)
 
-  Tally { dies, pass, hard_fail, contact, untested, conflicts, missing } = tally
+  Tally { dies, pass, hard_fail, contact, untested, rows } = tally
   kinds = "{pass},{hard_fail},{contact},{untested}"
-  "{label},{dies},{kinds},{yield_cell(tally)},{conflicts},{missing}\n"
+  "{label},{dies},{kinds},{yield_cell(tally)},{rows.conflicts},{rows.missing}\n"
 }
 
 fn yield_cell(tally: Tally) -> Text {

@@ -1,6 +1,8 @@
+import ./row_counts { RowCounts }
+
 fn yield_of(pass: Int, hard_fail: Int) -> Text {
   dies = pass + hard_fail + 3
-  yield_cell(Tally { dies, pass, hard_fail, contact: 0, untested: 3, conflicts: 0, missing: 0 })
+  yield_cell(Tally { dies, pass, hard_fail, contact: 0, untested: 3, rows: RowCounts {} })
 }
 
 test "a yield has two decimals, with halves rounded up" {

@@ -49,15 +49,15 @@ fn run(options: Options) -> u8 {
     }
   }
 
-  Outcome { conflict_count, missing_count, stray_count, left_out_count } = outcome
+  Outcome { rows, stray_count, left_out_count } = outcome
   if left_out_count > 0 {
     _ = complain(0, "{left_out_count.with_noun("warm-up result", "warm-up results")} left out")
   }
 
   is_lot = options.lot is not none
   var exit_code: u8 = 0
-  if conflict_count > 0 {
-    counted = conflict_count.with_noun("conflict", "conflicts")
+  if rows.conflicts > 0 {
+    counted = rows.conflicts.with_noun("conflict", "conflicts")
     place = if is_lot { "wafers/*/conflicts.csv" } else { "conflicts.csv" }
     exit_code = complain(1, "{counted}, listed in {place}")
   }
@@ -66,11 +66,11 @@ fn run(options: Options) -> u8 {
     exit_code = complain(1, "{stray_count.with_noun("stray", "strays")}, listed in strays.csv")
   }
 
-  if missing_count > 0 and is_lot {
-    counted = missing_count.with_noun("missing row", "missing rows")
+  if rows.missing > 0 and is_lot {
+    counted = rows.missing.with_noun("missing row", "missing rows")
     exit_code =
       complain(4, "the merge is incomplete, with {counted}, counted by wafer in yield.csv")
-  } else if missing_count > 0 {
+  } else if rows.missing > 0 {
     exit_code = complain(4, "the merge is incomplete, and missing.csv lists what it lacks")
   }
 

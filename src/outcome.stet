@@ -1,7 +1,4 @@
+import ./row_counts { RowCounts }
+
 // What the user has to be told about the reports that were saved.
-pub data Outcome {
-  conflict_count: Int = 0,
-  missing_count: Int = 0,
-  stray_count: Int = 0,
-  left_out_count: Int = 0,
-}
+pub data Outcome { rows: RowCounts = RowCounts {}, stray_count: Int = 0, left_out_count: Int = 0 }

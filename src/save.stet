@@ -6,9 +6,9 @@ import ./contacts { SiteContacts }
 import ./lot { Lot }
 import ./lot_report
 import ./missing { Missing }
-import ./outcome { Outcome }
 import ./report
 import ./results { WaferId }
+import ./row_counts { RowCounts }
 import ./tally { Tally }
 import ./wafer { Wafer }
 
@@ -20,33 +20,19 @@ pub spec fn owes_nothing(wafer: Wafer) -> Bool {
 
 pub spec fn is_complete(wafer: Wafer) -> Bool { owes_nothing(wafer) and not wafer.lacks_warm_up() }
 
-// Whether these are the numbers of rows in a wafer's conflicts.csv and missing.csv.
-spec fn counts_rows(
-  conflict_count: Int,
-  missing_count: Int,
-  wafer: Wafer,
-  unfinished: [Text],
-) -> Bool {
-  conflict_count == conflicts.list(wafer).size
-    and missing_count
-      == unfinished.size + (if wafer.lacks_warm_up() { 1 } else { 0 }) + missing.owed(wafer).size
-}
-
 // Adds a wafer's four reports, with `prefix` before each name.
 pub fn save_wafer(
   edit tree: file_trees.TreeWriter,
   prefix: Str,
   wafer: Wafer,
   unfinished: [Text],
-) -> Outcome {
+) -> RowCounts {
   claim if succeeds {
-    report.map_csv returned _ and result.missing_count >= unfinished.size
+    report.map_csv returned _ and result.missing >= unfinished.size
   }
 
-  claim if succeeds and result.missing_count == 0 { is_complete(wafer) }
-  claim if succeeds {
-    counts_rows(result.conflict_count, result.missing_count, wafer, unfinished)
-  }
+  claim if succeeds and result.missing == 0 { is_complete(wafer) }
+  claim if succeeds { result.is_for(wafer, unfinished) }
 
   claim every report.map_csv(mapped) returned _ { identical(mapped, wafer) }
 
@@ -62,35 +48,30 @@ pub fn save_wafer(
     add => add(system.raw_name_bytes(report.missing_csv(lacking))),
   )
 
-  Outcome {
-    conflict_count: found.size,
-    missing_count: lacking.row_count(),
-    left_out_count: wafer.left_out_count(),
-  }
+  RowCounts { conflicts: found.size, missing: lacking.row_count() }
 }
 
 // Adds each wafer's reports, and those on the whole lot.
-pub fn save_lot(edit tree: file_trees.TreeWriter, lot: Lot, unfinished: [Text]) -> Outcome {
+pub fn save_lot(edit tree: file_trees.TreeWriter, lot: Lot, unfinished: [Text]) -> RowCounts {
   claim if succeeds {
-    report.map_csv returned _ and result.missing_count >= unfinished.size
+    report.map_csv returned _ and result.missing >= unfinished.size
   }
 
-  claim if succeeds and result.missing_count == 0 {
+  claim if succeeds and result.missing == 0 {
     every report.map_csv(wafer) returned _ { is_complete(wafer) }
   }
 
   claim every report.map_csv(wafer) returned _ { wafer.warm_up == lot.untested.warm_up }
 
   // No listed wafer is left out of that.
-  claim if succeeds and result.missing_count == 0 {
+  claim if succeeds and result.missing == 0 {
     every _, wafer in lot.wafers { is_complete(wafer) }
   }
 
   // The lot's reports have each wafer's own counts, under its ID and in the lot's order.
   claim before lot_report.yield_csv(given) {
     given.keys() == lot.wafers.keys() and every id, tally in given {
-      tally.counts_dies_of(lot.wafers[id])
-        and counts_rows(tally.conflicts, tally.missing, lot.wafers[id], unfinished)
+      tally.counts_dies_of(lot.wafers[id]) and tally.rows.is_for(lot.wafers[id], unfinished)
     }
   }
 
@@ -98,7 +79,7 @@ pub fn save_lot(edit tree: file_trees.TreeWriter, lot: Lot, unfinished: [Text]) 
     given.keys() == lot.wafers.keys() and every id, each in given { each.is_for(lot.wafers[id]) }
   }
 
-  var tallies = Map<WaferId, Tally>(), counted = Map<WaferId, SiteContacts>(), left_out_count = 0
+  var tallies = Map<WaferId, Tally>(), counted = Map<WaferId, SiteContacts>()
   for id, wafer in lot.wafers {
     invariant tallies.keys() + _rest.keys() == lot.wafers.keys()
       and counted.keys() == tallies.keys()
@@ -109,24 +90,23 @@ pub fn save_lot(edit tree: file_trees.TreeWriter, lot: Lot, unfinished: [Text]) 
     invariant every other, tally in tallies {
       lot.wafers.has(other)
         and tally.counts_dies_of(lot.wafers[other])
-        and counts_rows(tally.conflicts, tally.missing, lot.wafers[other], unfinished)
+        and tally.rows.is_for(lot.wafers[other], unfinished)
     }
 
     invariant every report.map_csv(mapped) returned _ { mapped.warm_up == lot.untested.warm_up }
     invariant every each, _ in tallies { not _rest.has(each) }
-    invariant tallies.values().sum(each => each.missing) >= 0
+    invariant tallies.values().sum(each => each.rows.missing) >= 0
     invariant _rest.size() == lot.wafers.size
       or (report.map_csv returned _
-        and tallies.values().sum(each => each.missing) >= unfinished.size)
-    invariant if tallies.values().sum(each => each.missing) == 0 {
+        and tallies.values().sum(each => each.rows.missing) >= unfinished.size)
+    invariant if tallies.values().sum(each => each.rows.missing) == 0 {
       (every report.map_csv(mapped) returned _ { is_complete(mapped) })
         and every other, each in lot.wafers { _rest.has(other) or is_complete(each) }
     }
 
-    saved = save_wafer(edit tree, "wafers/{id}/", wafer, unfinished)
-    tallies[id] = Tally.of_wafer(wafer, saved.conflict_count, saved.missing_count)
+    rows = save_wafer(edit tree, "wafers/{id}/", wafer, unfinished)
+    tallies[id] = Tally.of_wafer(wafer, rows)
     counted[id] = contacts.count(wafer)
-    left_out_count += saved.left_out_count
   }
 
   tree.add_file("summary.csv", add => add(lot_report.summary_csv(lot)))
@@ -134,11 +114,5 @@ pub fn save_lot(edit tree: file_trees.TreeWriter, lot: Lot, unfinished: [Text]) 
   tree.add_file("contacts.csv", add => add(lot_report.contacts_csv(counted, lot.untested.sites())))
   tree.add_file("strays.csv", add => add(lot_report.strays_csv(lot.strays)))
 
-  all = Tally.sum(tallies.values())
-  Outcome {
-    conflict_count: all.conflicts,
-    missing_count: all.missing,
-    stray_count: lot.strays.size,
-    left_out_count,
-  }
+  Tally.sum(tallies.values()).rows
 }

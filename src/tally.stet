@@ -1,17 +1,17 @@
 // The counts that compare a lot's wafers with each other.
 import maps
 import ./results { Kind }
+import ./row_counts { RowCounts }
 import ./wafer { Wafer }
 
-// A row of yield.csv. The kinds count final bins, and the last two count the rows of reports.
+// A row of yield.csv. The kinds count final bins.
 pub data Tally {
   dies: Size,
   pass: Size,
   hard_fail: Size,
   contact: Size,
   untested: Size,
-  conflicts: Size,
-  missing: Size,
+  rows: RowCounts,
 } where pass + untested <= dies
 
 spec fn dies_of_kind(wafer: Wafer, kind: Kind) -> Int {
@@ -26,8 +26,8 @@ pub spec fn Tally.counts_dies_of(self, wafer: Wafer) -> Bool {
     and @untested == wafer.total(:untested)
 }
 
-pub fn Tally.of_wafer(wafer: Wafer, conflicts: Int, missing: Int) -> Tally {
-  claim result.counts_dies_of(wafer) and result.conflicts == conflicts and result.missing == missing
+pub fn Tally.of_wafer(wafer: Wafer, rows: RowCounts) -> Tally {
+  claim result.counts_dies_of(wafer) and result.rows == rows
 
   // Each die is counted once.
   claim result.pass + result.hard_fail + result.contact + result.untested == result.dies
@@ -38,8 +38,7 @@ pub fn Tally.of_wafer(wafer: Wafer, conflicts: Int, missing: Int) -> Tally {
     hard_fail: count_kind(wafer, :hard_fail),
     contact: count_kind(wafer, :contact),
     untested: wafer.count(:untested),
-    conflicts,
-    missing,
+    rows,
   }
 }
 
@@ -53,8 +52,8 @@ pub fn Tally.sum(tallies: [Tally]) -> Tally {
     and result.hard_fail == tallies.sum(each => each.hard_fail)
     and result.contact == tallies.sum(each => each.contact)
     and result.untested == tallies.sum(each => each.untested)
-    and result.conflicts == tallies.sum(each => each.conflicts)
-    and result.missing == tallies.sum(each => each.missing)
+    and result.rows.conflicts == tallies.sum(each => each.rows.conflicts)
+    and result.rows.missing == tallies.sum(each => each.rows.missing)
 
   Tally {
     dies: tallies.sum(each => each.dies),
@@ -62,8 +61,10 @@ pub fn Tally.sum(tallies: [Tally]) -> Tally {
     hard_fail: tallies.sum(each => each.hard_fail),
     contact: tallies.sum(each => each.contact),
     untested: tallies.sum(each => each.untested),
-    conflicts: tallies.sum(each => each.conflicts),
-    missing: tallies.sum(each => each.missing),
+    rows: RowCounts {
+      conflicts: tallies.sum(each => each.rows.conflicts),
+      missing: tallies.sum(each => each.rows.missing),
+    },
   }
 }
 

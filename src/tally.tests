@@ -8,6 +8,7 @@ test "the kinds count final bins, whichever bin of the kind it is" {
     result(2, 1, 2, 9),
     result(2, 2, 0, 5),
   ])
-  expect Tally.of_wafer(wafer, 7, 9)
-    == Tally { dies: 4, pass: 2, hard_fail: 0, contact: 1, untested: 1, conflicts: 7, missing: 9 }
+  rows = RowCounts { conflicts: 7, missing: 9 }
+  expect Tally.of_wafer(wafer, rows)
+    == Tally { dies: 4, pass: 2, hard_fail: 0, contact: 1, untested: 1, rows }
 }
