@@ -2,19 +2,21 @@
 // lot's, and saves the reports.
 import cli
 import error
-import io
 import sockets
 import system
 import tasks
 import ./input { BadInput }
 import ./job
 import ./options { Options }
-import ./outcome { Outcome }
 import ./report
 import ./save { owes_nothing }
 
+// Writes a line to standard error.
+fn say(message: Str) { Log.line("touchdown-merge: {system.unquoted_line(message)}") }
+
 fn complain(exit_code: u8, message: Str) -> u8 {
-  io.report(exit_code, "touchdown-merge: {system.unquoted_line(message)}")
+  say(message)
+  exit_code
 }
 
 fn run(options: Options) -> u8 {
@@ -49,32 +51,8 @@ fn run(options: Options) -> u8 {
     }
   }
 
-  Outcome { rows, stray_count, left_out_count } = outcome
-  if left_out_count > 0 {
-    _ = complain(0, "{left_out_count.with_noun("warm-up result", "warm-up results")} left out")
-  }
-
-  is_lot = options.lot is not none
-  var exit_code: u8 = 0
-  if rows.conflicts > 0 {
-    counted = rows.conflicts.with_noun("conflict", "conflicts")
-    place = if is_lot { "wafers/*/conflicts.csv" } else { "conflicts.csv" }
-    exit_code = complain(1, "{counted}, listed in {place}")
-  }
-
-  if stray_count > 0 {
-    exit_code = complain(1, "{stray_count.with_noun("stray", "strays")}, listed in strays.csv")
-  }
-
-  if rows.missing > 0 and is_lot {
-    counted = rows.missing.with_noun("missing row", "missing rows")
-    exit_code =
-      complain(4, "the merge is incomplete, with {counted}, counted by wafer in yield.csv")
-  } else if rows.missing > 0 {
-    exit_code = complain(4, "the merge is incomplete, and missing.csv lists what it lacks")
-  }
-
-  exit_code
+  for message in outcome.messages(is_lot: options.lot is not none) { say(message) }
+  outcome.exit_code()
 }
 
 fn main() -> u8 {
