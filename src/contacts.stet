@@ -1,5 +1,5 @@
 // How often each site failed to make contact, even where a retest has since replaced the failure.
-import ./results { Position, Result, Site }
+import ./results { Position, Result, Site, WaferId }
 import ./wafer { Wafer, is_covered, is_warm_up }
 
 // A site's results on the dies that it covers, after any warm-up, and the contact failures among
@@ -67,6 +67,19 @@ pub fn count(wafer: Wafer) -> SiteContacts {
   }
 
   SiteContacts { by_site }
+}
+
+// Whether each of a lot's wafers has its own counts, under its ID and in the lot's order.
+pub spec fn are_for(counted: Map<WaferId, SiteContacts>, wafers: Map<WaferId, Wafer>) -> Bool {
+  counted.keys() == wafers.keys() and every id, each in counted { each.is_for(wafers[id]) }
+}
+
+pub fn count_each(wafers: Map<WaferId, Wafer>) -> Map<WaferId, SiteContacts> {
+  claim are_for(result, wafers)
+
+  var counted = Map<WaferId, SiteContacts>()
+  for id, wafer in wafers { counted[id] = count(wafer) }
+  counted
 }
 
 fn add_results(edit by_site: Map<Site, Contacts>, results: [Result]) {

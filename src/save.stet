@@ -2,7 +2,7 @@
 import file_trees
 import system
 import ./conflicts
-import ./contacts { SiteContacts }
+import ./contacts
 import ./lot { Lot }
 import ./lot_report
 import ./missing { Missing }
@@ -69,50 +69,56 @@ pub fn save_lot(edit tree: file_trees.TreeWriter, lot: Lot, unfinished: [Text]) 
   }
 
   // The lot's reports have each wafer's own counts, under its ID and in the lot's order.
-  claim before lot_report.yield_csv(given) {
-    given.keys() == lot.wafers.keys() and every id, tally in given {
-      tally.counts_dies_of(lot.wafers[id]) and tally.rows.is_for(lot.wafers[id], unfinished)
-    }
-  }
+  claim before lot_report.yield_csv(given) { are_tallies_of(given, lot, unfinished) }
+  claim before lot_report.contacts_csv(given, _) { contacts.are_for(given, lot.wafers) }
 
-  claim before lot_report.contacts_csv(given, _) {
-    given.keys() == lot.wafers.keys() and every id, each in given { each.is_for(lot.wafers[id]) }
-  }
-
-  var tallies = Map<WaferId, Tally>(), counted = Map<WaferId, SiteContacts>()
-  for id, wafer in lot.wafers {
-    invariant tallies.keys() + _rest.keys() == lot.wafers.keys()
-      and counted.keys() == tallies.keys()
-    invariant every other, each in counted {
-      lot.wafers.has(other) and each.is_for(lot.wafers[other])
-    }
-
-    invariant every other, tally in tallies {
-      lot.wafers.has(other)
-        and tally.counts_dies_of(lot.wafers[other])
-        and tally.rows.is_for(lot.wafers[other], unfinished)
-    }
-
-    invariant every report.map_csv(mapped) returned _ { mapped.warm_up == lot.untested.warm_up }
-    invariant every each, _ in tallies { not _rest.has(each) }
-    invariant tallies.values().sum(each => each.rows.missing) >= 0
-    invariant _rest.size() == lot.wafers.size
-      or (report.map_csv returned _
-        and tallies.values().sum(each => each.rows.missing) >= unfinished.size)
-    invariant if tallies.values().sum(each => each.rows.missing) == 0 {
-      (every report.map_csv(mapped) returned _ { is_complete(mapped) })
-        and every other, each in lot.wafers { _rest.has(other) or is_complete(each) }
-    }
-
-    rows = save_wafer(edit tree, "wafers/{id}/", wafer, unfinished)
-    tallies[id] = Tally.of_wafer(wafer, rows)
-    counted[id] = contacts.count(wafer)
-  }
-
+  tallies = save_each_wafer(edit tree, lot, unfinished)
+  counted = contacts.count_each(lot.wafers)
   tree.add_file("summary.csv", add => add(lot_report.summary_csv(lot)))
   tree.add_file("yield.csv", add => add(lot_report.yield_csv(tallies)))
   tree.add_file("contacts.csv", add => add(lot_report.contacts_csv(counted, lot.untested.sites())))
   tree.add_file("strays.csv", add => add(lot_report.strays_csv(lot.strays)))
-
   Tally.sum(tallies.values()).rows
+}
+
+// Whether a tally has a wafer's own counts. If it counts no missing row, the wafer is complete.
+spec fn is_tally_of(tally: Tally, wafer: Wafer, unfinished: [Text]) -> Bool {
+  tally.counts_dies_of(wafer)
+    and tally.rows.is_for(wafer, unfinished)
+    and (tally.rows.missing > 0 or is_complete(wafer))
+}
+
+spec fn are_tallies_of(tallies: Map<WaferId, Tally>, lot: Lot, unfinished: [Text]) -> Bool {
+  tallies.keys() == lot.wafers.keys()
+    and every id, tally in tallies { is_tally_of(tally, lot.wafers[id], unfinished) }
+}
+
+// Adds each wafer's reports in a folder of its own, and returns the rows of yield.csv.
+fn save_each_wafer(
+  edit tree: file_trees.TreeWriter,
+  lot: Lot,
+  unfinished: [Text],
+) -> Map<WaferId, Tally> {
+  claim if succeeds {
+    report.map_csv returned _ and are_tallies_of(result, lot, unfinished)
+  }
+
+  claim every report.map_csv(mapped) returned _ {
+    any _, wafer in lot.wafers { identical(mapped, wafer) }
+  }
+
+  var tallies = Map<WaferId, Tally>()
+  for id, wafer in lot.wafers {
+    invariant tallies.keys() + _rest.keys() == lot.wafers.keys()
+    invariant every done, tally in tallies {
+      lot.wafers.has(done)
+        and not _rest.has(done)
+        and is_tally_of(tally, lot.wafers[done], unfinished)
+    }
+
+    rows = save_wafer(edit tree, "wafers/{id}/", wafer, unfinished)
+    tallies[id] = Tally.of_wafer(wafer, rows)
+  }
+
+  tallies
 }
