@@ -8,8 +8,7 @@ import ./merge
 import ./missing
 import ./options { Options }
 import ./outcome { Outcome }
-import ./report
-import ./save { is_complete, save_lot, save_wafer }
+import ./save { save_lot, save_wafer }
 
 // The folder appears with all its files or not at all.
 pub fn merge_and_save(options: Options) -> Outcome {
@@ -18,14 +17,11 @@ pub fn merge_and_save(options: Options) -> Outcome {
     merge.run returned _ and io.Reader.next never failed
   }
 
-  claim if succeeds { report.map_csv returned _ }
-  claim if succeeds and result.rows.missing == 0 {
-    every report.map_csv(mapped) returned _ { is_complete(mapped) }
+  claim if succeeds {
+    save.has_saved_a_wafer() and save.saved_wafers_have(options.warm_up)
   }
 
-  claim if succeeds {
-    every report.map_csv(mapped) returned _ { mapped.warm_up == options.warm_up }
-  }
+  claim if succeeds and result.rows.missing == 0 { save.saved_wafers_are_complete() }
 
   input.check_distinct(options.streams)
   var wafer = input.read_map(options.map.path(), options.warm_up), outcome = Outcome {}

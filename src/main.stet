@@ -8,8 +8,7 @@ import tasks
 import ./input { BadInput }
 import ./job
 import ./options { Options }
-import ./report
-import ./save { owes_nothing }
+import ./save
 
 // Writes a line to standard error.
 fn say(message: Str) { Log.line("touchdown-merge: {system.unquoted_line(message)}") }
@@ -21,19 +20,12 @@ fn complain(exit_code: u8, message: Str) -> u8 {
 
 fn run(options: Options) -> u8 {
   // Every map that's saved has the warm-up that was asked for.
-  claim if result != 2 and result != 3 {
-    every report.map_csv(wafer) returned _ { wafer.warm_up == options.warm_up }
-  }
+  claim if result != 2 and result != 3 { save.saved_wafers_have(options.warm_up) }
 
   // Exit code 0 or 1 means that a map was made, in which every site reported on each of its dies.
-  claim if result <= 1 { report.map_csv returned _ }
-  claim if result <= 1 {
-    every report.map_csv(wafer) returned _ { owes_nothing(wafer) }
-  }
-
   // With --warm-up, it means that every wafer with a tested die had a warm-up result.
   claim if result <= 1 {
-    every report.map_csv(wafer) returned _ { not wafer.lacks_warm_up() }
+    save.has_saved_a_wafer() and save.saved_wafers_are_complete()
   }
 
   // It also means that no stream was unfinished.

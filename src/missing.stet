@@ -19,6 +19,16 @@ pub fn Missing.row_count(self) -> Int {
   @unfinished.size + (if @lacks_warm_up { 1 } else { 0 }) + @owed.size
 }
 
+spec fn owes_nothing(wafer: Wafer) -> Bool {
+  every position, die in wafer.dies {
+    every site in die.sites { not wafer.is_owed(site, position) }
+  }
+}
+
+// Whether every site reported on each of its dies after any warm-up, and the wafer had the warm-up
+// that was asked for.
+pub spec fn is_complete(wafer: Wafer) -> Bool { owes_nothing(wafer) and not wafer.lacks_warm_up() }
+
 // Returns the names of the unfinished streams, in order. `finished` has an answer for each name.
 pub fn unfinished(names: [Text], finished: [Bool]) -> List<Text> {
   require names.size == finished.size

@@ -5,20 +5,26 @@ import ./conflicts
 import ./contacts
 import ./lot { Lot }
 import ./lot_report
-import ./missing { Missing }
+import ./missing { Missing, is_complete }
 import ./report
-import ./results { WaferId }
+import ./results { Touchdown, WaferId }
 import ./row_counts { RowCounts }
 import ./tally { Tally }
 import ./wafer { Wafer }
 
-pub spec fn owes_nothing(wafer: Wafer) -> Bool {
-  every position, die in wafer.dies {
-    every site in die.sites { not wafer.is_owed(site, position) }
-  }
+// The claims on the exit code are about the wafers that were saved, but a claim can't name those,
+// since they exist only while the job runs. It can ask about calls, though, and every wafer that's
+// saved is passed to `report.map_csv`. So these three find the wafers by those calls. The first is
+// needed because the others would hold if nothing were saved.
+pub spec fn has_saved_a_wafer() -> Bool { report.map_csv returned _ }
+
+pub spec fn saved_wafers_are_complete() -> Bool {
+  every report.map_csv(wafer) returned _ { is_complete(wafer) }
 }
 
-pub spec fn is_complete(wafer: Wafer) -> Bool { owes_nothing(wafer) and not wafer.lacks_warm_up() }
+pub spec fn saved_wafers_have(warm_up: Touchdown?) -> Bool {
+  every report.map_csv(wafer) returned _ { wafer.warm_up == warm_up }
+}
 
 // Adds a wafer's four reports, with `prefix` before each name.
 pub fn save_wafer(
@@ -27,13 +33,11 @@ pub fn save_wafer(
   wafer: Wafer,
   unfinished: [Text],
 ) -> RowCounts {
-  claim if succeeds {
-    report.map_csv returned _ and result.missing >= unfinished.size
-  }
-
+  claim if succeeds { has_saved_a_wafer() and result.missing >= unfinished.size }
   claim if succeeds and result.missing == 0 { is_complete(wafer) }
   claim if succeeds { result.is_for(wafer, unfinished) }
 
+  // It saves no other wafer.
   claim every report.map_csv(mapped) returned _ { identical(mapped, wafer) }
 
   found = conflicts.list(wafer)
@@ -53,15 +57,9 @@ pub fn save_wafer(
 
 // Adds each wafer's reports, and those on the whole lot.
 pub fn save_lot(edit tree: file_trees.TreeWriter, lot: Lot, unfinished: [Text]) -> RowCounts {
-  claim if succeeds {
-    report.map_csv returned _ and result.missing >= unfinished.size
-  }
-
-  claim if succeeds and result.missing == 0 {
-    every report.map_csv(wafer) returned _ { is_complete(wafer) }
-  }
-
-  claim every report.map_csv(wafer) returned _ { wafer.warm_up == lot.untested.warm_up }
+  claim if succeeds { has_saved_a_wafer() and result.missing >= unfinished.size }
+  claim saved_wafers_have(lot.untested.warm_up)
+  claim if succeeds and result.missing == 0 { saved_wafers_are_complete() }
 
   // No listed wafer is left out of that.
   claim if succeeds and result.missing == 0 {
@@ -100,9 +98,10 @@ fn save_each_wafer(
   unfinished: [Text],
 ) -> Map<WaferId, Tally> {
   claim if succeeds {
-    report.map_csv returned _ and are_tallies_of(result, lot, unfinished)
+    has_saved_a_wafer() and are_tallies_of(result, lot, unfinished)
   }
 
+  // It saves only the lot's wafers.
   claim every report.map_csv(mapped) returned _ {
     any _, wafer in lot.wafers { identical(mapped, wafer) }
   }
