@@ -1,15 +1,10 @@
 // Reads the wafer map, the list of a lot's wafers and the sites' streams, which are all CSV.
-import cli
 import csv
 import io
 import streams
-import system { Disk }
-import ./pipe_lock
 import ./results { Bin, BinNumber, Position, Result, Site, Touchdown, WaferId }
+import ./source { BadInput, Source, open, or_bad_input }
 import ./wafer { Wafer }
-
-// What's wrong with an input, as a message for the user that names the file.
-pub data BadInput { message: Text }
 
 // What the bin numbers mean. A bin that's in neither list is a hard fail.
 pub data BinPlan { pass: List<BinNumber>, contact: List<BinNumber> }
@@ -57,29 +52,6 @@ pub data Arrival { wafer: WaferId?, result: Result }
 
 // Whether an input has a last row, `end`, to show that its writer didn't die.
 pub type EndRow = not_allowed | optional | required
-
-// An open input that no other merge can take rows from. Every input is read through one.
-pub type Source { file: io.File }
-
-// Reads nothing yet. Only a plain file may be shared, since each reader gets all of it.
-pub fn open(path: Path) -> Source fails BadInput {
-  claim if succeeds {
-    (last stat_of returned stat and stat.kind is :file) or pipe_lock.acquire returned true
-  }
-
-  file = io.open(path) catch e { fail BadInput { message: e.unquoted() } }
-  if stat_of(file).kind is not :file {
-    is_ours = pipe_lock.acquire(file) catch e { fail BadInput { message: e.unquoted() } }
-    if not is_ours {
-      fail BadInput { message: "{file.name}: another merge is reading it" }
-    }
-  }
-
-  Source { file }
-}
-
-// Closes an input before it's dropped. It was only read, so a failure loses nothing.
-pub fn Source.close(self) { _ = Disk.close(@file.handle) }
 
 // Returns the untested wafer that a map describes.
 pub fn read_map(path: Path, warm_up: Touchdown?) -> Wafer fails BadInput {
@@ -182,8 +154,8 @@ fn each_row<T: csv.Csv + Owned, E>(
   // A line that was cut off is never read as a row.
   claim before csv.LineReader.add_line(_, line) { line.ends_with("\n") }
 
-  when_started = stat_of(source.file)
-  var reader = source.file.reader()
+  when_started = source.stat()
+  var reader = source.reader()
   var rows = csv.named_line_reader(',')
   var lines = streams.LineReader.new_fail_fast(rows.max_row_bytes)
   var has_reached_end = false
@@ -206,7 +178,7 @@ fn each_row<T: csv.Csv + Owned, E>(
 
   // A Reader doesn't notice that its file was written over, and would join the two versions. That
   // can look the same as a file that has only grown, so any change is refused.
-  if when_started.kind is :file and stat_of(source.file) != when_started {
+  if when_started.kind is :file and source.stat() != when_started {
     fail BadInput { message: "{reader.name}: it changed while it was being read" }
   }
 
@@ -226,13 +198,10 @@ fn check_rest_is_blank(edit reader: io.Reader, edit lines: streams.LineReader) f
   loop {
     number = lines.number + 1
     is_blank = {
-      if not lines.next(() => reader.next()) { return }
+      if not lines.next(() => or_bad_input(() => reader.next())) { return }
       lines.line().is_empty()
-    } catch e {
-      match e {
-        io.Error(failure) => fail BadInput { message: failure.unquoted() }
-        streams.LineTooLong(_) => false
-      }
+    } catch streams.LineTooLong(_) {
+      false
     }
 
     if not is_blank {
@@ -241,16 +210,9 @@ fn check_rest_is_blank(edit reader: io.Reader, edit lines: streams.LineReader) f
   }
 }
 
-fn stat_of(file: io.File) -> io.Stat fails BadInput {
-  file.stat() catch e { fail BadInput { message: e.unquoted() } }
-}
-
 fn next_line(edit reader: io.Reader, edit lines: streams.LineReader) -> Bool fails BadInput {
-  lines.next(() => reader.next()) catch e {
-    fail match e {
-      io.Error(failure) => BadInput { message: failure.unquoted() }
-      streams.LineTooLong(_) => BadInput { message: "{reader.name}: a line is too long" }
-    }
+  lines.next(() => or_bad_input(() => reader.next())) catch streams.LineTooLong(_) {
+    fail BadInput { message: "{reader.name}: a line is too long" }
   }
 }
 
@@ -276,24 +238,5 @@ fn parse_line<T: csv.Csv + Owned>(edit rows: csv.LineReader, line: [u8]) -> T? f
 fn check_header(names: [Text], expected: [Text]) {
   if names.sorted() != expected.sorted() {
     fail BadInput { message: "the header has to be {expected.join(",")}, in any order" }
-  }
-}
-
-// Two readers of one pipe would each get a part of its lines.
-pub fn check_distinct(streams: [cli.File]) fails BadInput {
-  // A probe card may have thousands of sites, so the disk is asked about each stream only once.
-  claim io.stat.calls.size <= streams.size
-  claim never uses files except [io.stat]
-
-  var seen = Set<(Int, Int)>()
-  for stream in streams {
-    found = io.stat(stream.path()) catch e { fail BadInput { message: e.unquoted() } }
-    stat = found else continue  // A missing stream is reported when it's opened.
-    identity = (stat.device, stat.inode)
-    if seen.has(identity) {
-      fail BadInput { message: "{stream.text()}: this stream was given twice" }
-    }
-
-    seen.add(identity)
   }
 }

@@ -291,43 +291,6 @@ test "an input's rows are all that its file holds, or it's refused" (change: Cha
   expect bins == results_of(held).map(each => each.bin.number)
 }
 
-// The fake disk can't read a named pipe, but a device is locked in the same way.
-const device = "/dev/ttyS0"
-const refusal = "/dev/ttyS0: another merge is reading it"
-
-test "only a plain file can be open in two merges at once" {
-  Fs.files["s"] = []
-  Fs.files[device] = []
-  first = [open("s"), open(device)]
-  _ = open("s")
-  expect open(device) fails BadInput { message: refusal }
-  expect read_map(device, none) fails BadInput { message: refusal }
-  expect read_lot(device) fails BadInput { message: refusal }
-
-  first[1].close()
-  _ = open(device)
-}
-
-test "a merge tries again if another locked the input at the same time, and then let go" {
-  Fs.files[device] = []
-  Disk.is_locked.answer_next(:unlocked)
-  Disk.is_locked.answer_next(:locked)
-  _first = open(device)
-  expect Disk.lock.calls.map(call => call.args.mode) == [:shared, :unlock, :shared]
-  expect open(device) fails BadInput { message: refusal }
-}
-
-test "an input that can't be locked is refused" {
-  Fs.files[device] = []
-  if each(true, false) {
-    Disk.lock.answer_next(:failed(:unsupported))
-  } else {
-    Disk.is_locked.answer_next(:failed(:unsupported))
-  }
-
-  expect open(device) fails BadInput { .. }
-}
-
 test "a changed byte is read or refused, with no panic" (position: u8, byte: u8) {
   var contents = concat([header, "1,1,0,0,17\n1,2,1,0,25\n"])
   contents[Int(position) % contents.size] = byte

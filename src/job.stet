@@ -9,6 +9,7 @@ import ./missing
 import ./options { Options }
 import ./outcome { Outcome }
 import ./save { save_lot, save_wafer }
+import ./source
 
 // The folder appears with all its files or not at all.
 pub fn merge_and_save(options: Options) -> Outcome {
@@ -23,7 +24,7 @@ pub fn merge_and_save(options: Options) -> Outcome {
 
   claim if succeeds and result.rows.missing == 0 { save.saved_wafers_are_complete() }
 
-  input.check_distinct(options.streams)
+  source.check_distinct(options.stream_paths())
   var wafer = input.read_map(options.map.path(), options.warm_up), outcome = Outcome {}
   ids = options.lot.map(file => input.read_lot(file.path()))
 
@@ -63,6 +64,6 @@ fn merge_streams(options: Options, scope: Scope, apply: fn(Arrival)) -> List<Tex
 
   plan = BinPlan { pass: options.pass, contact: options.contact }
   end_row: EndRow = if options.require_end { :required } else { :optional }
-  finished = merge.run(options.streams.map(stream => stream.path()), plan, end_row, scope, apply)
+  finished = merge.run(options.stream_paths(), plan, end_row, scope, apply)
   missing.unfinished(options.streams.map(stream => copy stream.text()), finished)
 }

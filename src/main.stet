@@ -5,10 +5,11 @@ import error
 import sockets
 import system
 import tasks
-import ./input { BadInput }
+import ./input
 import ./job
 import ./options { Options }
 import ./save
+import ./source { BadInput }
 
 // Writes a line to standard error.
 fn say(message: Str) { Log.line("touchdown-merge: {system.unquoted_line(message)}") }

@@ -2,7 +2,8 @@
 import io
 import tasks
 import server/mailbox
-import ./input { Arrival, BinPlan, EndRow, Scope, Source }
+import ./input { Arrival, BinPlan, EndRow, Scope }
+import ./source { Source }
 
 shared port Arrivals = mailbox.Mailbox<Arrival, ()>
 
@@ -27,9 +28,9 @@ pub fn run(
   }
 
   // If any stream is refused, nothing has been taken from the others.
-  claim before input.open { io.Reader.next never called }
+  claim before source.open { io.Reader.next never called }
 
-  sources = streams.map(stream => input.open(stream))
+  sources = streams.map(stream => source.open(stream))
   with Arrivals = mailbox.new() {
     (_, finished) = tasks.all(
       () => mailbox.serve(Arrivals, arrived => apply(arrived)),

@@ -2,9 +2,9 @@ import maps
 import sim
 import system { FakeDisk }
 import ./conflicts
-import ./input { BadInput }
 import ./results { Result }
 import ./samples { at, bin, result, wafer_after }
+import ./source { BadInput }
 import ./wafer { Wafer }
 
 // The owner's wafer, kept where `always` can look at it between any two results.

@@ -39,3 +39,5 @@ Options is cli.Cli {
   lot as "--lot FILE",
   warm_up as "--warm-up N"
 }
+
+pub fn Options.stream_paths(self) -> List<Path> { @streams.map(stream => stream.path()) }
