@@ -1,9 +1,9 @@
 // Reads the wafer map, the list of a lot's wafers and the sites' streams, which are all CSV.
 import csv
 import io
-import streams
+import ./csv_rows { EndRow, each_row, each_row_until_end }
 import ./results { Bin, BinNumber, Position, Result, Site, Touchdown, WaferId }
-import ./source { BadInput, Source, open, or_bad_input }
+import ./source { BadInput, Source, open }
 import ./wafer { Wafer }
 
 // What the bin numbers mean. A bin that's in neither list is a hard fail.
@@ -50,16 +50,13 @@ pub type Scope = one_wafer | whole_lot
 // A result from a stream, and its wafer if the stream is for a whole lot.
 pub data Arrival { wafer: WaferId?, result: Result }
 
-// Whether an input has a last row, `end`, to show that its writer didn't die.
-pub type EndRow = not_allowed | optional | required
-
 // Returns the untested wafer that a map describes.
 pub fn read_map(path: Path, warm_up: Touchdown?) -> Wafer fails BadInput {
   claim if succeeds { result.arrived.size == 0 and result.warm_up == warm_up }
   claim if succeeds { io.Reader.next never failed }
 
   var footprints = Map<Position, List<Site>>()
-  _ = each_row<MapRow, BadInput>(open(path), :not_allowed, (row, _) => {
+  each_row<MapRow, BadInput>(open(path), (row, _) => {
     edit sites = footprints.get_or_insert(Position { x: row.x, y: row.y }, [])
     if row.site is some(site) { sites.push_unique(site) }
   })
@@ -73,7 +70,7 @@ pub fn read_lot(path: Path) -> List<WaferId> fails BadInput {
   claim if succeeds { io.Reader.next never failed }
 
   var ids = Set<WaferId>()
-  _ = each_row<LotRow, BadInput>(open(path), :not_allowed, (row, line) => {
+  each_row<LotRow, BadInput>(open(path), (row, line) => {
     if ids.has(row.wafer) {
       fail BadInput { message: "{path.text()}: line {line}: wafer {row.wafer} is listed twice" }
     }
@@ -98,16 +95,18 @@ pub fn read_stream<E>(
   handle: fn(take Arrival) fails E,
 ) -> Bool fails E | BadInput {
   // A stream is unfinished exactly if its `end` is required, and no whole one was found.
-  claim if succeeds { result == (end_row is not :required or is_end returned true) }
+  claim if succeeds {
+    result == (end_row is not :required or csv_rows.is_end returned true)
+  }
 
   if scope is :one_wafer {
-    return each_row<StreamRow, E>(source, end_row, (row, line) => {
+    return each_row_until_end<StreamRow, E>(source, end_row, (row, line) => {
       handle(Arrival { wafer: none, result: row.result(plan, line) })
     })
   }
 
   var counter = RowCounter {}
-  each_row<LotStreamRow, E>(source, end_row, (row, line) => {
+  each_row_until_end<LotStreamRow, E>(source, end_row, (row, line) => {
     LotStreamRow { wafer, site, touchdown, x, y, bin } = row
     own_line = line - counter.add(wafer)
     own_row = StreamRow { site, touchdown, x, y, bin }
@@ -140,103 +139,4 @@ fn RowCounter.add(edit self, wafer: WaferId) -> Int {
   edit own = @by_wafer.get_or_insert(wafer, 0)
   own += 1
   @total - own
-}
-
-// Calls `handle` with each row of a file or a pipe, and the number of its line. Returns false if
-// it stopped before an `end` that's required.
-fn each_row<T: csv.Csv + Owned, E>(
-  source: Source,
-  end_row: EndRow,
-  handle: fn(T, Int) fails E,
-) -> Bool fails E | BadInput {
-  claim if succeeds { io.Reader.next never failed }
-
-  // A line that was cut off is never read as a row.
-  claim before csv.LineReader.add_line(_, line) { line.ends_with("\n") }
-
-  when_started = source.stat()
-  var reader = source.reader()
-  var rows = csv.named_line_reader(',')
-  var lines = streams.LineReader.new_fail_fast(rows.max_row_bytes)
-  var has_reached_end = false
-  while next_line(edit reader, edit lines) {
-    line = lines.line_with_ending()
-    if end_row is :required and not line.ends_with("\n") { break }
-    if end_row is not :not_allowed and not rows.names.is_empty() and is_end(line) {
-      has_reached_end = true
-      break
-    }
-
-    row = parse_line<T>(edit rows, line) catch BadInput { message } {
-      fail BadInput { message: "{reader.name}: line {lines.number}: {message}" }
-    }
-
-    if row is some(found) { handle(found, lines.number) }
-  }
-
-  if has_reached_end { check_rest_is_blank(edit reader, edit lines) }
-
-  // A Reader doesn't notice that its file was written over, and would join the two versions. That
-  // can look the same as a file that has only grown, so any change is refused.
-  if when_started.kind is :file and source.stat() != when_started {
-    fail BadInput { message: "{reader.name}: it changed while it was being read" }
-  }
-
-  if end_row is :required { return has_reached_end }
-  if rows.names.is_empty() {
-    fail BadInput { message: "{reader.name}: it ended before its header" }
-  }
-
-  true
-}
-
-fn is_end(line: [u8]) -> Bool { line == "end\n" or line == "end\r\n" }
-
-fn check_rest_is_blank(edit reader: io.Reader, edit lines: streams.LineReader) fails BadInput {
-  claim if succeeds { io.Reader.next never failed }
-
-  loop {
-    number = lines.number + 1
-    is_blank = {
-      if not lines.next(() => or_bad_input(() => reader.next())) { return }
-      lines.line().is_empty()
-    } catch streams.LineTooLong(_) {
-      false
-    }
-
-    if not is_blank {
-      fail BadInput { message: "{reader.name}: line {number}: only blank lines may follow `end`" }
-    }
-  }
-}
-
-fn next_line(edit reader: io.Reader, edit lines: streams.LineReader) -> Bool fails BadInput {
-  lines.next(() => or_bad_input(() => reader.next())) catch streams.LineTooLong(_) {
-    fail BadInput { message: "{reader.name}: a line is too long" }
-  }
-}
-
-// Returns none for the header or a blank line.
-fn parse_line<T: csv.Csv + Owned>(edit rows: csv.LineReader, line: [u8]) -> T? fails BadInput {
-  // If a site dies partway through a line, a failing bin 17 could otherwise be read as bin 1.
-  if not line.ends_with("\n") {
-    fail BadInput { message: "it doesn't end with a newline, so it may have been cut off" }
-  }
-
-  match rows.add_line(line) {
-    :row => rows.decode<T>() catch e { fail BadInput { message: "{e.column}: {e.message}" } }
-    :invalid(kind) => fail BadInput { message: "{kind.message()}" }
-    :need_input => {
-      if rows.is_mid_row() { fail BadInput { message: "a quote isn't closed" } }
-      if not rows.names.is_empty() { check_header(rows.names, csv.column_names<T>()) }
-      none
-    }
-  }
-}
-
-// An unknown column isn't ignored, since it could be one that tells two wafers' dies apart.
-fn check_header(names: [Text], expected: [Text]) {
-  if names.sorted() != expected.sorted() {
-    fail BadInput { message: "the header has to be {expected.join(",")}, in any order" }
-  }
 }

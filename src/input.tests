@@ -272,14 +272,21 @@ fn make_change(change: Change) {
   }
 }
 
-// Every input is read by `each_row`, so this covers the wafer map too.
+// Reads the file as a stream, or with no `end_row`, as a wafer map or a lot's list is read.
+fn read_rows(end_row: EndRow?, handle: fn(StreamRow, Int) fails io.Error) {
+  match end_row {
+    some(rule) => _ = each_row_until_end<StreamRow, io.Error>(open("s"), rule, handle)
+    none => each_row<StreamRow, io.Error>(open("s"), handle)
+  }
+}
+
 test "an input's rows are all that its file holds, or it's refused" (change: Change, at: RowIndex) {
   Fs.files["s"] = stream_of(row_count, 1)
 
   // If only its name is given away, the file that was opened is still whole.
   is_intact = change is :rename_over | :remove
   var bins = List<BinNumber>()
-  _ = each_row<StreamRow, io.Error>(open("s"), each(EndRow.all), (row, _) => {
+  read_rows(each(none, :optional, :required), (row, _) => {
     if bins.size == at { make_change(change) }
     bins.push(row.bin)
   }) catch BadInput(_) {

@@ -2,7 +2,8 @@
 import file_trees
 import io
 import system
-import ./input { Arrival, BinPlan, EndRow, Scope }
+import ./csv_rows { EndRow }
+import ./input { Arrival, BinPlan, Scope }
 import ./lot { Lot }
 import ./merge
 import ./missing

@@ -2,7 +2,8 @@
 import io
 import tasks
 import server/mailbox
-import ./input { Arrival, BinPlan, EndRow, Scope }
+import ./csv_rows { EndRow }
+import ./input { Arrival, BinPlan, Scope }
 import ./source { Source }
 
 shared port Arrivals = mailbox.Mailbox<Arrival, ()>
