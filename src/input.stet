@@ -1,7 +1,9 @@
 // Reads the wafer map, the list of a lot's wafers and the sites' streams, which are all CSV.
 import csv
+import format
 import io
 import ./csv_rows { EndRow, each_row, each_row_until_end }
+import ./lot { WaferResult }
 import ./results { Bin, BinNumber, Position, Result, Site, Touchdown, WaferId }
 import ./source { BadInput, Source, open }
 import ./wafer { Wafer }
@@ -30,25 +32,13 @@ MapRow is csv.Csv
 data LotRow { wafer: WaferId }
 LotRow is csv.Csv
 
-data StreamRow { site: Site, touchdown: Touchdown, x: Int, y: Int, bin: BinNumber }
-StreamRow is csv.Csv
+// `W` is a WaferId in a lot's stream, and NoColumn in one wafer's. Nesting a flattened row in the
+// lot's instead would change which of two bad cells a message names.
+data StreamRow<W> { wafer: W, site: Site, touchdown: Touchdown, x: Int, y: Int, bin: BinNumber }
+pub StreamRow<W: csv.Csv> is csv.Csv
 
-data LotStreamRow {
-  wafer: WaferId,
-  site: Site,
-  touchdown: Touchdown,
-  x: Int,
-  y: Int,
-  bin: BinNumber,
-}
-
-LotStreamRow is csv.Csv
-
-// What a stream carries. Only one for a whole lot has a `wafer` column.
-pub type Scope = one_wafer | whole_lot
-
-// A result from a stream, and its wafer if the stream is for a whole lot.
-pub data Arrival { wafer: WaferId?, result: Result }
+type NoColumn = format.Flat<NoFields>
+data NoFields {}
 
 // Returns the untested wafer that a map describes.
 pub fn read_map(path: Path, warm_up: Touchdown?) -> Wafer fails BadInput {
@@ -85,38 +75,57 @@ pub fn read_lot(path: Path) -> List<WaferId> fails BadInput {
   ids.keys()
 }
 
+// What a stream's rows become: a Result for one wafer, or a WaferResult for a whole lot.
+pub trait Arrival: Copy + Owned {
+  type Row: csv.Csv + Owned
+  of_row(row: Self.Row, plan: BinPlan, line: Int, edit counter: RowCounter) -> Self
+}
+
+pub Result is Arrival {
+  fn of_row(
+    row: StreamRow<NoColumn>,
+    plan: BinPlan,
+    line: Int,
+    edit _counter: RowCounter,
+  ) -> Result {
+    row.result(plan, line)
+  }
+}
+
+pub WaferResult is Arrival {
+  fn of_row(
+    row: StreamRow<WaferId>,
+    plan: BinPlan,
+    line: Int,
+    edit counter: RowCounter,
+  ) -> WaferResult {
+    own_line = line - counter.add(row.wafer)
+    WaferResult { wafer: row.wafer, result: row.result(plan, own_line) }
+  }
+}
+
+fn StreamRow.result(self, plan: BinPlan, line: Int) -> Result {
+  position = Position { x: @x, y: @y }
+  Result { site: @site, touchdown: @touchdown, line, position, bin: plan.bin(@bin) }
+}
+
 // Passes each of a stream's results to `handle` as soon as its line has arrived. Returns false if
 // the stream is unfinished.
-pub fn read_stream<E>(
+pub fn read_stream<A: Arrival, E>(
   source: Source,
   plan: BinPlan,
   end_row: EndRow,
-  scope: Scope,
-  handle: fn(take Arrival) fails E,
+  handle: fn(take A) fails E,
 ) -> Bool fails E | BadInput {
   // A stream is unfinished exactly if its `end` is required, and no whole one was found.
   claim if succeeds {
     result == (end_row is not :required or csv_rows.is_end returned true)
   }
 
-  if scope is :one_wafer {
-    return each_row_until_end<StreamRow, E>(source, end_row, (row, line) => {
-      handle(Arrival { wafer: none, result: row.result(plan, line) })
-    })
-  }
-
   var counter = RowCounter {}
-  each_row_until_end<LotStreamRow, E>(source, end_row, (row, line) => {
-    LotStreamRow { wafer, site, touchdown, x, y, bin } = row
-    own_line = line - counter.add(wafer)
-    own_row = StreamRow { site, touchdown, x, y, bin }
-    handle(Arrival { wafer, result: own_row.result(plan, own_line) })
+  each_row_until_end<A.Row, E>(source, end_row, (row, line) => {
+    handle(A.of_row(row, plan, line, edit counter))
   })
-}
-
-fn StreamRow.result(self, plan: BinPlan, line: Int) -> Result {
-  position = Position { x: @x, y: @y }
-  Result { site: @site, touchdown: @touchdown, line, position, bin: plan.bin(@bin) }
 }
 
 // Counts a stream's rows by wafer. Lines break ties, so a result's line has to leave out the other

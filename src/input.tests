@@ -16,7 +16,7 @@ fn read_all(contents: [u8], end_row: EndRow) -> (List<Result>, Bool) {
   Fs.files["s"] = copy contents
   var found = List<Result>()
   plan = BinPlan { pass: [1, 2], contact: [8, 9] }
-  is_finished = read_stream(open("s"), plan, end_row, :one_wafer, each => found.push(each.result))
+  is_finished = read_stream<Result>(open("s"), plan, end_row, each => found.push(each))
   (found, is_finished)
 }
 
@@ -124,21 +124,21 @@ test "a stream for one wafer is refused if it has a wafer column" {
     == "s: line 1: the header has to be site,touchdown,x,y,bin, in any order"
 }
 
-fn lot_arrivals(text: Str) -> List<Arrival> {
+fn lot_arrivals(text: Str) -> List<WaferResult> {
   Fs.files["s"] = copy text.bytes
-  var found = List<Arrival>()
+  var found = List<WaferResult>()
   plan = BinPlan { pass: [1, 2], contact: [8, 9] }
-  _ = read_stream(open("s"), plan, :optional, :whole_lot, each => found.push(each))
+  _ = read_stream<WaferResult>(open("s"), plan, :optional, each => found.push(each))
   found
 }
 
 test "a line in a lot's stream counts blank lines, but not other wafers' rows" {
   rows = "1,1,0,0,8,07\n2,1,3,0,5,7\n\n1,2,0,0,2,07\n2,4,1,0,1,7\n"
   expect lot_arrivals("site,touchdown,x,y,bin,wafer\n{rows}end\n") == [
-    Arrival { wafer: "07", result: result(1, 1, 0, 8, line: 2) },
-    Arrival { wafer: "7", result: result(2, 1, 3, 5, line: 2) },
-    Arrival { wafer: "07", result: result(1, 2, 0, 2, line: 4) },
-    Arrival { wafer: "7", result: result(2, 4, 1, 1, line: 4) },
+    WaferResult { wafer: "07", result: result(1, 1, 0, 8, line: 2) },
+    WaferResult { wafer: "7", result: result(2, 1, 3, 5, line: 2) },
+    WaferResult { wafer: "07", result: result(1, 2, 0, 2, line: 4) },
+    WaferResult { wafer: "7", result: result(2, 4, 1, 1, line: 4) },
   ]
 }
 
@@ -152,6 +152,12 @@ test "an ID that isn't valid is refused with its real line" {
   id = each("", "all", "end", "../W1", " W1", "1".repeat(33))
   expect lot_arrivals("wafer,{header}W1,1,1,0,0,1\n{id},1,1,0,0,1\n") fails BadInput {
     message: "s: line 3: {bad_id}",
+  }
+}
+
+test "of two bad cells, a message names the one on the left, even beside a bad ID" {
+  expect lot_arrivals("site,touchdown,x,y,bin,wafer\n-1,1,0,0,1,all\n") fails BadInput {
+    message: "s: line 2: site: can't be negative",
   }
 }
 
@@ -212,11 +218,10 @@ test "only a line that's exactly `end`, after a stream's header, is its end" {
 test "a file that changes as it's read is refused, however it ends" {
   Fs.files["s"] = concat([header, "1,1,0,0,1\n", each("", "1,2,0", "end\n")])
   plan = BinPlan { pass: [1], contact: [8] }
-  expect read_stream(
+  expect read_stream<Result>(
     open("s"),
     plan,
     :required,
-    :one_wafer,
     _ => Fs.write_file("s", copy Fs.files["s"]),
   ) fails BadInput { message: "s: it changed while it was being read" }
 }
@@ -226,7 +231,7 @@ test "a read that fails partway isn't taken for the end of the stream" {
   plan = BinPlan { pass: [1], contact: [8] }
 
   // The file shrinks once its first result is in, so the next read fails.
-  expect read_stream(open("s"), plan, each(:optional, :required), :one_wafer, _ => {
+  expect read_stream<Result>(open("s"), plan, each(:optional, :required), _ => {
     Fs.files["s"] = []
   }) fails BadInput { message: "s: it's busy" }
 }
@@ -236,8 +241,8 @@ test "a stream that's overwritten while it's read is refused" {
   plan = BinPlan { pass: [1], contact: [8] }
 
   // The die fails in both versions, but not in the start of one with the end of the other.
-  expect read_stream(open("s"), plan, each(:optional, :required), :one_wafer, arrived => {
-    if arrived.result.line == 2 {
+  expect read_stream<Result>(open("s"), plan, each(:optional, :required), arrived => {
+    if arrived.line == 2 {
       Fs.write_file("s", concat([header, "1,2,0,0,5\n", "1,1,0,0,1\n".repeat(1000)]))
     }
   }) fails BadInput { message: "s: it changed while it was being read" }
@@ -273,10 +278,10 @@ fn make_change(change: Change) {
 }
 
 // Reads the file as a stream, or with no `end_row`, as a wafer map or a lot's list is read.
-fn read_rows(end_row: EndRow?, handle: fn(StreamRow, Int) fails io.Error) {
+fn read_rows(end_row: EndRow?, handle: fn(StreamRow<NoColumn>, Int) fails io.Error) {
   match end_row {
-    some(rule) => _ = each_row_until_end<StreamRow, io.Error>(open("s"), rule, handle)
-    none => each_row<StreamRow, io.Error>(open("s"), handle)
+    some(rule) => _ = each_row_until_end<StreamRow<NoColumn>, io.Error>(open("s"), rule, handle)
+    none => each_row<StreamRow<NoColumn>, io.Error>(open("s"), handle)
   }
 }
 

@@ -57,20 +57,20 @@ pub fn Lot.new(ids: [WaferId], untested: Wafer) -> Lot {
   Lot { untested, wafers }
 }
 
-pub fn Lot.apply(edit self, id: WaferId, new: Result) {
-  claim @arrived == old @arrived + [WaferResult { wafer: id, result: new }]
+pub fn Lot.apply(edit self, new: WaferResult) {
+  claim @arrived == old @arrived + [new]
   claim @wafers.keys() == (old @wafers).keys() and identical(@untested, old @untested)
 
   // No other wafer changes.
   claim every other: WaferId {
-    other == id or identical(@wafers.get(other), (old @wafers).get(other))
+    other == new.wafer or identical(@wafers.get(other), (old @wafers).get(other))
   }
 
-  @arrived = proof_only(@arrived + [WaferResult { wafer: id, result: new }])
-  if edit @wafers.get(id) is some(wafer) {
-    wafer.apply(new)
+  @arrived = proof_only(@arrived + [new])
+  if edit @wafers.get(new.wafer) is some(wafer) {
+    wafer.apply(new.result)
   } else {
-    @strays.push(WaferResult { wafer: id, result: new })
+    @strays.push(new)
   }
 }
 

@@ -21,10 +21,9 @@ shared port Watched = Watch { apply, snapshot }
 
 type Watch { lot: Lot, arrived: List<WaferResult> = [] }
 
-fn Watch.apply(edit self, new: input.Arrival) {
-  id = new.wafer else panic("a lot's results name their wafers")
-  @lot.apply(id, new.result)
-  @arrived.push(WaferResult { wafer: id, result: new.result })
+fn Watch.apply(edit self, new: WaferResult) {
+  @lot.apply(new)
+  @arrived.push(new)
 }
 
 fn Watch.snapshot(self) -> Watch { self }
@@ -47,7 +46,7 @@ test "however the sites interleave, and whatever fails, each wafer has just its 
   streams: List<Path> = ["a", "b"]
   plan = BinPlan { pass: [1, 2], contact: [8, 9] }
   _ = sim.always(each_result_is_in_its_place, () => simulate(() => {
-    merge.run(streams, plan, :optional, :whole_lot, new => Watched.apply(new))
+    merge.whole_lot(streams, plan, :optional, new => Watched.apply(new))
   })) catch _ {
     expect sim.had_generated_fault()
     return

@@ -5,7 +5,6 @@ import error
 import sockets
 import system
 import tasks
-import ./input
 import ./job
 import ./options { Options }
 import ./save
@@ -30,11 +29,7 @@ fn run(options: Options) -> u8 {
   }
 
   // It also means that no stream was unfinished.
-  claim if result <= 1 {
-    every input.read_stream(_, _, end_row, _, _) returned is_finished {
-      is_finished and (end_row is :required) == options.require_end
-    }
-  }
+  claim if result <= 1 { job.streams_are_finished(options) }
 
   outcome = job.merge_and_save(options) catch e {
     if tasks.is_canceled() { return complain(3, "interrupted") }

@@ -2,7 +2,6 @@ import maps
 import sim
 import system { FakeDisk }
 import ./conflicts
-import ./results { Result }
 import ./samples { at, bin, result, wafer_after }
 import ./source { BadInput }
 import ./wafer { Wafer }
@@ -37,12 +36,11 @@ fn write_streams() {
 
 fn merge_streams() {
   streams: List<Path> = ["site1", "site2", "site3"]
-  _ = run(
+  _ = one_wafer(
     streams,
     BinPlan { pass: [1, 2], contact: [8, 9] },
     :optional,
-    :one_wafer,
-    new => Watched.apply(new.result),
+    new => Watched.apply(new),
   )
 }
 
@@ -102,7 +100,7 @@ test "whatever fails or is faster, only the streams that lack their `end` are un
   streams: List<Path> = ["site1", "site2", "site3"]
   plan = BinPlan { pass: [1, 2], contact: [8, 9] }
   finished = simulate(
-    () => run(streams, plan, :required, :one_wafer, new => Watched.apply(new.result))
+    () => one_wafer(streams, plan, :required, new => Watched.apply(new))
   ) catch _ {
     expect sim.had_generated_fault()
     return
@@ -115,9 +113,9 @@ test "whatever fails or is faster, only the streams that lack their `end` are un
 test "a merge may take days" {
   write_streams()
   streams: List<Path> = ["site1", "site2", "site3"]
-  _ = run(streams, BinPlan { pass: [1, 2], contact: [8, 9] }, :optional, :one_wafer, new => {
+  _ = one_wafer(streams, BinPlan { pass: [1, 2], contact: [8, 9] }, :optional, new => {
     _ = tasks.sleep(24h)
-    Watched.apply(new.result)
+    Watched.apply(new)
   })
 
   expect_whole_merge()

@@ -1,5 +1,7 @@
 // The command line. The comments on `Options` and its fields are the text of --help.
 import cli
+import ./csv_rows { EndRow }
+import ./input { BinPlan }
 import ./results { BinNumber, Touchdown }
 
 // Merges the results that several probe sites stream for one wafer into one final bin for each die.
@@ -41,3 +43,9 @@ Options is cli.Cli {
 }
 
 pub fn Options.stream_paths(self) -> List<Path> { @streams.map(stream => stream.path()) }
+pub fn Options.stream_names(self) -> List<Text> { @streams.map(stream => copy stream.text()) }
+pub fn Options.plan(self) -> BinPlan { BinPlan { pass: @pass, contact: @contact } }
+
+pub fn Options.end_row(self) -> EndRow {
+  if @require_end { :required } else { :optional }
+}

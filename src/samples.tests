@@ -1,5 +1,5 @@
 // Results, a wafer and a lot for the tests to share.
-import ./lot { Lot }
+import ./lot { Lot, WaferResult }
 import ./results { Bin, BinNumber, Position, Result, Site, Touchdown, WaferId }
 import ./wafer { Wafer }
 
@@ -41,6 +41,6 @@ pub fn wafer_after(reported: [Result], warm_up: Touchdown? = none) -> Wafer {
 // The lot's wafers are W2 and W1, in that order.
 pub fn lot_after(reported: [(WaferId, Result)]) -> Lot {
   var lot = Lot.new(["W2", "W1"], wafer_after([]))
-  for (id, each) in reported { lot.apply(id, each) }
+  for (id, each) in reported { lot.apply(WaferResult { wafer: id, result: each }) }
   lot
 }
