@@ -34,7 +34,7 @@ pub fn merge_and_save(options: Options) -> Outcome {
     save.saved_wafers_are_complete() and streams_are_finished(options)
   }
 
-  source.check_distinct(options.stream_paths())
+  source.check_distinct(options.streams)
   var wafer = input.read_map(options.map.path(), options.warm_up)
   ids = options.lot.map(file => input.read_lot(file.path()))
 

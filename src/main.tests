@@ -247,6 +247,7 @@ test "bad input exits with 2 and saves nothing" with scenarios {
   with_tool(() => {
     expect_refusal("{command} c", 2, "c: no such file or folder")
     expect_refusal("{command} ./a", 2, "./a: this stream was given twice")
+    expect_refusal("{command} ././a", 2, "././a: this stream was given twice")
     expect_refusal("{command} b", 2, "b: this stream was given twice")
 
     write_file("b", "{header}2,3,1,0,-1\n")

@@ -1,4 +1,5 @@
 // An input as a file or a pipe: opening it, keeping other readers out, and reporting a failed read.
+import cli
 import io
 import system { Disk }
 import ./pipe_lock
@@ -12,7 +13,7 @@ pub fn or_bad_input<T>(call: fn() -> T fails io.Error) -> T fails BadInput {
 }
 
 // Two readers of one pipe would each get a part of its lines.
-pub fn check_distinct(streams: [Path]) fails BadInput {
+pub fn check_distinct(streams: [cli.File]) fails BadInput {
   // A probe card may have thousands of sites, so the disk is asked about each stream only once.
   claim io.stat.calls.size <= streams.size
   claim never uses files except [io.stat]
@@ -20,7 +21,7 @@ pub fn check_distinct(streams: [Path]) fails BadInput {
   var seen = Set<(Int, Int)>()
   for stream in streams {
     // A missing stream is reported when it's opened.
-    stat = or_bad_input(() => io.stat(stream)) else continue
+    stat = or_bad_input(() => io.stat(stream.path())) else continue
     identity = (stat.device, stat.inode)
     if seen.has(identity) {
       fail BadInput { message: "{stream.text()}: this stream was given twice" }
