@@ -39,6 +39,9 @@ spec fn is_listed_before(first: Conflict, second: Conflict) -> Bool {
 // Returns the conflicts in the order of their touchdowns. They're worked out from the whole
 // history, since a result that's kept for now may be set aside by one that's still to arrive.
 pub fn list(wafer: Wafer) -> List<Conflict> {
+  // The first two claims follow from the third, but only while `conflict_for` is right. They don't
+  // use it, so they'd catch an edit that hid a conflict from both that and the code.
+
   // Every result from outside its site's footprint is listed.
   claim every each in wafer.misplaced {
     any conflict in result {

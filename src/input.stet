@@ -14,10 +14,7 @@ pub data BinPlan { pass: List<BinNumber>, contact: List<BinNumber> }
 pub fn BinPlan.bin(self, number: BinNumber) -> Bin {
   claim result.number == number
 
-  // A bin passes only if the engineer said that it does.
-  claim if result.kind is :pass { @pass.has(number) }
-
-  // A good die is never taken for a contact failure, nor a contact failure for a good die.
+  // These two leave a bin to pass only if the engineer said that it does.
   claim (result.kind is :contact) == @contact.has(number)
   claim (result.kind is :hard_fail) == not (@pass.has(number) or @contact.has(number))
 

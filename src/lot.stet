@@ -4,7 +4,7 @@ import ./conflicts
 import ./missing
 import ./report
 import ./results { Bin, Result, WaferId }
-import ./wafer { Group, Wafer, differ_only_in_arrival }
+import ./wafer { Group, Wafer, differ_only_in_arrival, has_one_kind_per_bin, has_same_map }
 
 // A result, and the wafer that its row names.
 pub data WaferResult { wafer: WaferId, result: Result }
@@ -32,12 +32,6 @@ pub type Lot {
 // What's left of a lot's results once the other wafers' are deleted.
 pub spec fn results_for(arrived: [WaferResult], id: WaferId) -> [Result] {
   arrived.filter(each => each.wafer == id).map(each => each.result)
-}
-
-// Whether two wafers have the same dies in the same order, covered by the same sites.
-pub spec fn has_same_map(a: Wafer, b: Wafer) -> Bool {
-  a.dies.keys() == b.dies.keys()
-    and every position, die in a.dies { b.dies.get(position)?.sites == die.sites }
 }
 
 pub fn Lot.new(ids: [WaferId], untested: Wafer) -> Lot {
@@ -127,13 +121,7 @@ pub proof fn wafer_is_as_if_alone(lot: Lot, id: WaferId, alone: Wafer) {
     has_same_map(alone, lot.untested),
     alone.warm_up == lot.untested.warm_up
   require is_permutation(alone.arrived, results_for(lot.arrived, id))
-
-  // A bin number has one kind throughout, as it does under one `BinPlan`.
-  require every one in alone.arrived {
-    every other in alone.arrived {
-      if one.bin.number == other.bin.number { one.bin == other.bin }
-    }
-  }
+  require has_one_kind_per_bin(alone.arrived)
 
   spec wafer = lot.wafers[id]
   claim report.map_csv(alone) == report.map_csv(wafer)

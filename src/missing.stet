@@ -1,7 +1,7 @@
 // What a merge lacks: the streams that are unfinished, a wafer's warm-up, and the results that
 // the sites still owe.
 import ./results { Position, Site }
-import ./wafer { Wafer, differ_only_in_arrival }
+import ./wafer { Wafer, arrival_order_keeps_map, differ_only_in_arrival }
 
 // All that one wafer lacks, in the order of its missing.csv.
 pub data Missing { unfinished: [Text], lacks_warm_up: Bool, owed: List<Owed> }
@@ -86,5 +86,6 @@ pub proof fn arrival_order_keeps_missing(a: Wafer, b: Wafer) {
   claim owed(a) == owed(b)
   claim a.lacks_warm_up() == b.lacks_warm_up()
 
+  arrival_order_keeps_map(a, b)
   same_members_sorted(owed(a), owed(b), (one, other) => is_listed_before(a.dies.keys(), one, other))
 }

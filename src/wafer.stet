@@ -251,18 +251,27 @@ pub proof fn warm_up_pass_is_never_shipped(wafer: Wafer, last: Touchdown) {
   }
 }
 
-// Whether two merges had the same wafer map, warm-up and results, perhaps in another order. A bin
-// number has one kind throughout, as it does under one `BinPlan`.
-pub spec fn differ_only_in_arrival(a: Wafer, b: Wafer) -> Bool {
+// Whether two wafers have the same dies in the same order, covered by the same sites.
+pub spec fn has_same_map(a: Wafer, b: Wafer) -> Bool {
   a.dies.keys() == b.dies.keys()
-    and a.warm_up == b.warm_up
-    and (every position, die in a.dies { b.dies.get(position)?.sites == die.sites })
-    and is_permutation(a.arrived, b.arrived)
-    and every one in a.arrived {
-      every other in a.arrived {
-        if one.bin.number == other.bin.number { one.bin == other.bin }
-      }
+    and every position, die in a.dies { b.dies.get(position)?.sites == die.sites }
+}
+
+// Whether a bin number has one kind throughout, as it does under one `BinPlan`.
+pub spec fn has_one_kind_per_bin(results: [Result]) -> Bool {
+  every one in results {
+    every other in results {
+      if one.bin.number == other.bin.number { one.bin == other.bin }
     }
+  }
+}
+
+// Whether two merges had the same wafer map, warm-up and results, perhaps in another order.
+pub spec fn differ_only_in_arrival(a: Wafer, b: Wafer) -> Bool {
+  has_same_map(a, b)
+    and a.warm_up == b.warm_up
+    and is_permutation(a.arrived, b.arrived)
+    and has_one_kind_per_bin(a.arrived)
 }
 
 // Each die keeps the same result, whichever site is faster.
