@@ -1,6 +1,6 @@
 import io
 import system { FakeDisk }
-import ./samples { at, result, wafer_after }
+import ./samples { at, plan, result, wafer_after }
 
 with Fs, Disk, FileInfo, FileControl = FakeDisk.new()
 
@@ -15,7 +15,6 @@ fn map_of(text: Str) -> Wafer {
 fn read_all(contents: [u8], end_row: EndRow) -> (List<Result>, Bool) {
   Fs.files["s"] = copy contents
   var found = List<Result>()
-  plan = BinPlan { pass: [1, 2], contact: [8, 9] }
   is_finished = read_stream<Result>(open("s"), plan, end_row, each => found.push(each))
   (found, is_finished)
 }
@@ -127,7 +126,6 @@ test "a stream for one wafer is refused if it has a wafer column" {
 fn lot_arrivals(text: Str) -> List<WaferResult> {
   Fs.files["s"] = copy text.bytes
   var found = List<WaferResult>()
-  plan = BinPlan { pass: [1, 2], contact: [8, 9] }
   _ = read_stream<WaferResult>(open("s"), plan, :optional, each => found.push(each))
   found
 }
@@ -217,18 +215,13 @@ test "only a line that's exactly `end`, after a stream's header, is its end" {
 
 test "a file that changes as it's read is refused, however it ends" {
   Fs.files["s"] = concat([header, "1,1,0,0,1\n", each("", "1,2,0", "end\n")])
-  plan = BinPlan { pass: [1], contact: [8] }
-  expect read_stream<Result>(
-    open("s"),
-    plan,
-    :required,
-    _ => Fs.write_file("s", copy Fs.files["s"]),
-  ) fails BadInput { message: "s: it changed while it was being read" }
+  expect read_stream<Result>(open("s"), plan, :required, _ => {
+    Fs.write_file("s", copy Fs.files["s"])
+  }) fails BadInput { message: "s: it changed while it was being read" }
 }
 
 test "a read that fails partway isn't taken for the end of the stream" {
   Fs.files["s"] = concat([header, "1,1,0,0,1\n".repeat(10_000), "1,2,0,0,5\n"])
-  plan = BinPlan { pass: [1], contact: [8] }
 
   // The file shrinks once its first result is in, so the next read fails.
   expect read_stream<Result>(open("s"), plan, each(:optional, :required), _ => {
@@ -238,7 +231,6 @@ test "a read that fails partway isn't taken for the end of the stream" {
 
 test "a stream that's overwritten while it's read is refused" {
   Fs.files["s"] = concat([header, "1,1,0,0,1\n".repeat(1000), "1,2,0,0,5\n"])
-  plan = BinPlan { pass: [1], contact: [8] }
 
   // The die fails in both versions, but not in the start of one with the end of the other.
   expect read_stream<Result>(open("s"), plan, each(:optional, :required), arrived => {

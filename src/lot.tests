@@ -1,8 +1,7 @@
 import sim
 import system { FakeDisk }
-import ./input { BinPlan }
 import ./merge
-import ./samples { lot_after, result, wafer_after }
+import ./samples { lot_after, plan, result, wafer_after }
 
 test "a result goes to the wafer that it names, and one for any other wafer is a stray" {
   lot = lot_after([
@@ -44,7 +43,6 @@ test "however the sites interleave, and whatever fails, each wafer has just its 
   Fs.files["a"] = concat([header, "W1,1,1,1,0,8\nW2,1,1,1,0,1\nW9,1,1,1,0,6\nW1,1,3,1,0,1\n"])
   Fs.files["b"] = concat([header, "W2,2,2,1,0,5\nW9,2,1,2,0,1\nW1,2,2,1,0,9\n"])
   streams: List<Path> = ["a", "b"]
-  plan = BinPlan { pass: [1, 2], contact: [8, 9] }
   _ = sim.always(each_result_is_in_its_place, () => simulate(() => {
     merge.whole_lot(streams, plan, :optional, new => Watched.apply(new))
   })) catch _ {

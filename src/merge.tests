@@ -2,7 +2,7 @@ import maps
 import sim
 import system { FakeDisk }
 import ./conflicts
-import ./samples { at, bin, result, wafer_after }
+import ./samples { at, bin, plan, result, wafer_after }
 import ./source { BadInput }
 import ./wafer { Wafer }
 
@@ -27,6 +27,8 @@ const sent = [
   [result(3, 1, 0, 5, 2), result(3, 2, 3, 1, 3), result(3, 3, 7, 1, 4), result(3, 4, 1, 2, 5)],
 ]
 
+const streams: List<Path> = ["site1", "site2", "site3"]
+
 fn write_streams() {
   for index, stream in sent {
     rows = stream.map(r => "{r.site},{r.touchdown},{r.position.x},0,{r.bin.number}\n")
@@ -35,13 +37,7 @@ fn write_streams() {
 }
 
 fn merge_streams() {
-  streams: List<Path> = ["site1", "site2", "site3"]
-  _ = one_wafer(
-    streams,
-    BinPlan { pass: [1, 2], contact: [8, 9] },
-    :optional,
-    new => Watched.apply(new),
-  )
+  _ = one_wafer(streams, plan, :optional, new => Watched.apply(new))
 }
 
 // Each die has one of the bins that its own sites have reported so far, or is untested if there are
@@ -97,8 +93,6 @@ test "whatever fails or is faster, only the streams that lack their `end` are un
   write_streams()
   Fs.files["site1"].extend("1,6,0,0,5")
   Fs.files["site3"].extend("end\n")
-  streams: List<Path> = ["site1", "site2", "site3"]
-  plan = BinPlan { pass: [1, 2], contact: [8, 9] }
   finished = simulate(
     () => one_wafer(streams, plan, :required, new => Watched.apply(new))
   ) catch _ {
@@ -112,8 +106,7 @@ test "whatever fails or is faster, only the streams that lack their `end` are un
 
 test "a merge may take days" {
   write_streams()
-  streams: List<Path> = ["site1", "site2", "site3"]
-  _ = one_wafer(streams, BinPlan { pass: [1, 2], contact: [8, 9] }, :optional, new => {
+  _ = one_wafer(streams, plan, :optional, new => {
     _ = tasks.sleep(24h)
     Watched.apply(new)
   })

@@ -1,9 +1,13 @@
-// Results, a wafer and a lot for the tests to share.
+// A plan of bins, results, a wafer and a lot for the tests to share.
+import ./input { BinPlan }
 import ./lot { Lot, WaferResult }
 import ./results { Bin, BinNumber, Position, Result, Site, Touchdown, WaferId }
 import ./wafer { Wafer }
 
 // In the tests, bins 1 and 2 pass, 8 and 9 are contact failures, and the rest are hard fails.
+pub const plan = BinPlan { pass: [1, 2], contact: [8, 9] }
+
+// Spells out that plan apart from `BinPlan.bin`, which it's used to check.
 pub fn bin(number: BinNumber) -> Bin {
   match number {
     1 | 2 => Bin { number, kind: :pass }
