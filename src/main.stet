@@ -43,7 +43,7 @@ fn run(options: Options) -> u8 {
   outcome.exit_code()
 }
 
-fn main() -> u8 {
+pub fn main() -> u8 {
   options = cli.read<Options>("touchdown-merge", reject_repeats: true) catch e {
     return cli.report(e)
   }

@@ -2,13 +2,9 @@
 import server/scenarios {
   CommandResult, check_all_or_nothing, check_concurrent, read_file, run_command, write_file,
 }
-
-const header = "site,touchdown,x,y,bin\n"
-const command = "--contact 8 --out out map a b"
-
-// Runs a test's commands on a machine that has just these files.
-fn with_files(files: [(Str, [u8])], scene: fn()) {
-  scenarios.run(main, autostart: false, files: files, scene)
+import ./end_to_end/harness {
+  command, expect_refusal, header, incomplete, incomplete_lot, left_out, lot_command, lot_header,
+  one_conflict, rows, with_files,
 }
 
 // Runs a test's commands on a machine with a map and two streams that neither conflict nor leave a
@@ -20,18 +16,6 @@ fn with_tool(scene: fn()) {
     ("b", "site,touchdown,x,y,bin\n2,3,1,0,2\n"),
   ]
   with_files(files, scene)
-}
-
-// Returns the lines of a report that follow its header.
-fn rows(name: Str) -> List<Text> {
-  text = read_file("out/{name}.csv") else panic("the report was saved")
-  text.lines()[1..].map(line => copy line)
-}
-
-fn expect_refusal(arguments: Str, exit_code: Int, message: Str) {
-  expect run_command(arguments)
-    == CommandResult { exit_code, stderr: "touchdown-merge: {message}\n" }
-  expect read_file("out/map.csv") is none and read_file("out/wafers/W2/map.csv") is none
 }
 
 test "a merge with no conflicts saves its reports and exits with 0" with scenarios {
@@ -89,8 +73,6 @@ fn with_site_1_ended(scene: fn()) {
     scene()
   })
 }
-
-const incomplete = "touchdown-merge: the merge is incomplete, and missing.csv lists what it lacks\n"
 
 test "a site whose stream is left out still owes its result" with scenarios {
   with_shared_die(() => {
@@ -294,294 +276,6 @@ test "whatever fails, all four reports are saved or none is" with scenarios {
   with_tool(() => check_all_or_nothing(command))
 }
 
-// The generated rows use only a few values, so that they often meet on one die or one touchdown.
-// Sites 10 and 2 are in a different order as numbers than as text.
-table FewSites | number: Int {
-  ten          | 10
-  two          | 2
-  three        | 3
-}
-
-// Some dies share a row or a column, and some are each other's mirror image.
-table FewDies | x: Int | y: Int {
-  east        | 2      | -1
-  north       | -1     | 2
-  corner      | -1     | -1
-  center      | 0      | 2
-}
-
-type FewTouchdowns = Int where 0 <= it <= 3
-type FewStreams = Int where 1 <= it <= 3
-
-table SentBin | number: Int | kind: Str {
-  good        | 1           | "pass"
-  slow        | 2           | "pass"
-  leaky       | 5           | "hard_fail"
-  dead        | 12          | "hard_fail"
-  open        | 8           | "contact"
-  shorted     | 9           | "contact"
-}
-
-// A row of the wafer map.
-data Cover { die: FewDies, site: FewSites? }
-
-// A row of a stream. Any stream may carry any site's results.
-data Sent {
-  stream: FewStreams,
-  site: FewSites,
-  touchdown: FewTouchdowns,
-  die: FewDies,
-  bin: SentBin,
-}
-
-fn FewDies.cells(self) -> Text { "{@x},{@y}" }
-fn Sent.cells(self) -> Text { "{@bin.number},{@bin.kind},{@site.number},{@touchdown}" }
-fn Sent.is_covered(self, map: [Cover]) -> Bool { map.has(Cover { die: @die, site: @site }) }
-
-fn Sent.is_warm_up(self, warm_up: FewTouchdowns?) -> Bool { @touchdown <= (warm_up else -1) }
-
-fn warm_up_option(warm_up: FewTouchdowns?) -> Text {
-  warm_up.map(last => "--warm-up {last}") else ""
-}
-
-// Returns the results in the order in which they count as measured.
-fn model_measured(all_sent: [Sent]) -> List<Sent> {
-  var with_lines = List<(Sent, Int)>()
-  for index, sent in all_sent {
-    with_lines.push((sent, all_sent[..index].count(earlier => earlier.stream == sent.stream)))
-  }
-
-  with_lines.sort_by(((sent, line)) => {
-    (sent.touchdown, sent.site.number, line, sent.bin.number, sent.die.y, sent.die.x)
-  })
-
-  with_lines.map(((sent, _)) => sent)
-}
-
-// Drops the warm-up results, except for a hard fail that a retest would otherwise replace.
-fn model_merged(map: [Cover], measured: [Sent], warm_up: FewTouchdowns?) -> List<Sent> {
-  hot = measured.filter(sent => sent.is_covered(map) and not sent.is_warm_up(warm_up))
-  measured.filter(sent => {
-    not sent.is_warm_up(warm_up)
-      or (sent.bin.kind == "hard_fail" and hot.any(retest => retest.die == sent.die))
-  })
-}
-
-// The model replays a die's results in the order in which they were measured.
-fn model_final(map: [Cover], measured: [Sent], die: FewDies) -> Sent? {
-  var final: Sent? = none
-  for sent in measured.filter(sent => sent.die == die and sent.is_covered(map)) {
-    is_replaced = match final?.bin.kind else "untested" {
-      "hard_fail" => false
-      "pass" => sent.bin.kind == "hard_fail"
-      else => true
-    }
-
-    if is_replaced { final = sent }
-  }
-
-  final
-}
-
-fn model_conflict(map: [Cover], merged: [Sent], sent: Sent) -> Text? {
-  final = model_final(map, merged, sent.die)
-  if sent.is_covered(map) and final is none { return none }
-  if sent.is_covered(map) and (sent.bin.kind == "contact" or final?.bin == sent.bin) { return none }
-
-  reason = match map.any(row => row.die == sent.die) {
-    true => if sent.is_covered(map) { "contradiction" } else { "outside_footprint" }
-    false => "not_on_map"
-  }
-
-  "{sent.die.cells()},{reason},{sent.cells()},{final.map(kept => kept.cells()) else ",,,"}"
-}
-
-fn model_bin_rows(label: Str, finals: [Sent]) -> List<Text> {
-  SentBin.all.sorted_by(bin => bin.number).filter_map(bin => {
-    count = finals.count(final => final.bin == bin)
-    if count > 0 { "{label},{bin.number},{bin.kind},{count}" } else { none }
-  })
-}
-
-fn model_summary(map: [Cover], die_count: Int, finals: [Sent]) -> List<Text> {
-  var lines = model_bin_rows("all", finals)
-  lines.append(["all,,untested,{die_count - finals.size}", "all,,total,{die_count}"])
-  for site in [FewSites.two, :three, :ten].filter(site => map.any(row => row.site == site)) {
-    own = finals.filter(final => final.site == site)
-    lines.append(model_bin_rows("{site.number}", own))
-    lines.push("{site.number},,total,{own.size}")
-  }
-
-  lines
-}
-
-fn model_owed(map: [Cover], dies: [FewDies], all_sent: [Sent]) -> List<Text> {
-  var lines = List<Text>()
-  for die in dies {
-    for site in [FewSites.two, :three, :ten] {
-      has_reported = all_sent.any(sent => sent.die == die and sent.site == site)
-      if map.has(Cover { die, site }) and not has_reported {
-        lines.push("no_result,,{site.number},{die.cells()}")
-      }
-    }
-  }
-
-  lines
-}
-
-fn model_no_warm_up(map: [Cover], all_sent: [Sent], warm_up: FewTouchdowns?) -> List<Text> {
-  last = warm_up else return []
-  first = all_sent.filter(sent => sent.is_covered(map)).map(sent => sent.touchdown).min()
-  if first is some(touchdown) and touchdown > last { ["no_warm_up,,,,"] } else { [] }
-}
-
-fn write_map(map: [Cover]) {
-  lines = map.map(row => "{row.die.cells()},{row.site.map(site => "{site.number}") else ""}\n")
-  write_file("map", "x,y,site\n" + lines.join(""))
-}
-
-fn stream_text(all_sent: [Sent], stream: Int) -> Text {
-  lines = all_sent
-    .filter(sent => sent.stream == stream)
-    .map(sent => "{sent.site.number},{sent.touchdown},{sent.die.cells()},{sent.bin.number}\n")
-  header + lines.join("")
-}
-
-// Returns the count of warm-up results that standard error gives, or 0 if it says nothing of them.
-fn left_out_in(stderr: Str) -> Int {
-  line = stderr.lines().first_where(each => each.contains("warm-up")) else return 0
-  count = number_in(line.words().list()[1])
-  expect count > 0 and "{line}\n" == left_out(count.with_noun("warm-up result", "warm-up results"))
-  count
-}
-
-// Merges the inputs that have been written. `arrived` is the whole rows of their streams.
-fn expect_model_merge(
-  options: Str,
-  map: [Cover],
-  arrived: [Sent],
-  unfinished: [Text] = [],
-  warm_up: FewTouchdowns? = none,
-) {
-  var dies = List<FewDies>()
-  for row in map { dies.push_unique(row.die) }
-
-  streams = each("s1 s2 s3", "s3 s2 s1")
-  measured = model_measured(arrived)
-  merged = model_merged(map, measured, warm_up)
-  finals = dies.filter_map(die => model_final(map, merged, die))
-  expected_conflicts = measured.filter_map(sent => model_conflict(map, merged, sent))
-  expected_map = dies.map(die => {
-    "{die.cells()},{model_final(map, merged, die).map(kept => kept.cells()) else ",untested,,"}"
-  })
-
-  unfinished_rows = streams.words().filter_map(name => {
-    if unfinished.has(name) { "unfinished,{name},,," } else { none }
-  })
-
-  hot = arrived.filter(sent => not sent.is_warm_up(warm_up))
-  expected_missing =
-    unfinished_rows + model_no_warm_up(map, arrived, warm_up) + model_owed(map, dies, hot)
-  expected_left_out = arrived.count(sent => sent.is_warm_up(warm_up) and sent.is_covered(map))
-    - finals.count(final => final.is_warm_up(warm_up))
-
-  bins = "--pass 1 --pass 2 --contact 8 --contact 9"
-  outcome = run_command("{options} {warm_up_option(warm_up)} {bins} --out out map {streams}")
-  code_if_complete = if expected_conflicts.is_empty() { 0 } else { 1 }
-  expect outcome.exit_code == if expected_missing.is_empty() { code_if_complete } else { 4 }
-  expect outcome.stderr.contains("conflicts.csv") == not expected_conflicts.is_empty()
-  expect outcome.stderr.contains("missing.csv") == not expected_missing.is_empty()
-  expect left_out_in(outcome.stderr) == expected_left_out
-  expect rows("map") == expected_map
-  expect rows("summary") == model_summary(map, dies.size, finals)
-  expect rows("conflicts") == expected_conflicts
-  expect rows("missing") == expected_missing
-}
-
-fn expect_model_reports(map: [Cover], all_sent: [Sent], warm_up: FewTouchdowns? = none) {
-  with_tool(() => {
-    write_map(map)
-    for stream in 1..=3 { write_file("s{stream}", stream_text(all_sent, stream)) }
-    expect_model_merge("", map, all_sent, warm_up: warm_up)
-  })
-}
-
-test "all four reports match a simple model" (all_sent: List<Sent>) with scenarios {
-  // Neither the dies nor the sites are in order. Site 3 covers nothing, and one die is left out.
-  map = [
-    Cover { die: :north, site: :ten },
-    Cover { die: :east, site: :ten },
-    Cover { die: :corner, site: :two },
-    Cover { die: :east, site: :two },
-  ]
-  expect_model_reports(map, all_sent)
-}
-
-test "they match it for any wafer map" (map: List<Cover>, all_sent: List<Sent>) with scenarios {
-  expect_model_reports(map, all_sent)
-}
-
-// Drawn results seldom leave nothing owed, so here each site also fails to contact each of its
-// dies.
-test "they match it when nothing is owed" (map: List<Cover>, all_sent: List<Sent>) with scenarios {
-  contacts = map.filter_map(row => {
-    Sent { stream: 1, site: try row.site, touchdown: 0, die: row.die, bin: :open }
-  })
-
-  expect_model_reports(map, all_sent + contacts)
-}
-
-// Most results here are covered, so that warm-up results often meet retests.
-test "they match it with a warm-up" (all_sent: List<Sent>, warm_up: FewTouchdowns) with scenarios {
-  map = [FewDies.north, :east, :corner].flat_map(die => {
-    [Cover { die, site: :ten }, Cover { die, site: :two }]
-  })
-
-  expect_model_reports(map, all_sent, warm_up)
-}
-
-// Here each site retests all of its dies, so only a missing warm-up leaves the merge incomplete.
-test "they match it with a warm-up when nothing is owed" (
-  map: List<Cover>,
-  all_sent: List<Sent>,
-  warm_up: FewTouchdowns,
-) with scenarios {
-  retests = map.filter_map(row => {
-    Sent { stream: 1, site: try row.site, touchdown: 3, die: row.die, bin: :good }
-  })
-
-  expect_model_reports(map, all_sent + retests, warm_up)
-}
-
-// A stream's writer sends its rows and `end`, unless it dies and so loses its last bytes.
-data StreamWriter { uses_crlf: Bool, lost_bytes: u8? }
-
-test "they match it wherever a writer dies" (
-  map: List<Cover>,
-  all_sent: List<Sent>,
-  writers: [StreamWriter; 3],
-) with scenarios {
-  with_tool(() => {
-    write_map(map)
-    var arrived = List<Sent>(), unfinished = List<Text>()
-    for index, writer in writers {
-      stream = index + 1
-      ending = if writer.uses_crlf { "\r\n" } else { "\n" }
-      whole = "{stream_text(all_sent, stream)}end\n".replace("\n", ending)
-      written = whole.first_bytes(whole.size - Int(writer.lost_bytes else 0) % (whole.size + 1))
-      write_file("s{stream}", written)
-
-      whole_rows = max(written.count("\n") - 1, 0)
-      arrived.extend(all_sent.filter(sent => sent.stream == stream).first_items(whole_rows))
-      if written != whole { unfinished.push("s{stream}") }
-    }
-
-    expect_model_merge("--require-end", map, arrived, unfinished)
-  })
-}
-
-const lot_header = "wafer,{header}"
-const lot_command = "--lot lot {command}"
 const lot_rows_a = "W1,1,1,0,0,8\nW1,1,2,1,0,1\nW1,1,3,0,0,1\nW2,1,1,0,0,5\nW2,1,2,1,0,8\n"
 const lot_rows_b = "W2,2,1,2,0,1\nW1,2,1,2,0,1\n"
 
@@ -594,10 +288,6 @@ fn with_lot(scene: fn()) {
     write_file("b", "{lot_header}{lot_rows_b}end\n")
     scene()
   })
-}
-
-fn incomplete_lot(counted: Str) -> Text {
-  "touchdown-merge: the merge is incomplete, with {counted}, counted by wafer in yield.csv\n"
 }
 
 fn expect_reports_of_plain_lot() {
@@ -749,157 +439,6 @@ test "whatever fails, all of a lot's reports are saved or none is" with scenario
   with_lot(() => check_all_or_nothing(lot_command))
 }
 
-// The lot lists W2 and 7, so the other two are strays.
-table FewWafers | id: Str {
-  second        | "W2"
-  seventh       | "7"
-  lower_case    | "w2"
-  padded        | "07"
-}
-
-const listed_wafers = [FewWafers.second, :seventh]
-
-// A row of a lot's stream.
-data LotSent { wafer: FewWafers, sent: Sent, follows_blank_line: Bool }
-
-// Writes a lot's streams, or what's left of them for `only` one wafer.
-fn write_lot_streams(all_sent: [LotSent], has_end: [Bool; 3], only: FewWafers?) {
-  for stream in 1..=3 {
-    var text: Text = if only is none { lot_header } else { header }
-    for LotSent { wafer, sent, follows_blank_line } in all_sent {
-      if sent.stream != stream { continue }
-      if follows_blank_line { text.add("\n") }
-
-      row = "{sent.site.number},{sent.touchdown},{sent.die.cells()},{sent.bin.number}\n"
-      if only is none { text.add("{wafer.id},{row}") }
-      if only == wafer { text.add(row) }
-    }
-
-    write_file("s{stream}", if has_end[stream - 1] { "{text}end\n" } else { text })
-  }
-}
-
-fn cells_of(name: Str) -> List<List<Text>> {
-  rows(name).map(row => row.split(',').map(cell => copy cell))
-}
-
-fn number_in(cell: Str) -> Int { cell.to_int() else panic("the cell has a number") }
-
-// Works from the wafers' own reports, as the engineer did by hand.
-fn model_yield_row(label: Str, wafers: [FewWafers]) -> Text {
-  kinds = wafers.flat_map(wafer => cells_of("wafers/{wafer.id}/map").map(cells => cells[3]))
-  counts = ["pass", "hard_fail", "contact", "untested"].map(kind => kinds.count(it => it == kind))
-  tested = kinds.size - counts[3]
-  var percent = ""
-  if tested > 0 {
-    hundredths = (counts[0] * 100_000 / tested + 5) / 10
-    percent = "{hundredths / 100}.{(hundredths % 100).zero_pad(2)}"
-  }
-
-  conflict_count = wafers.sum(wafer => rows("wafers/{wafer.id}/conflicts").size)
-  missing_count = wafers.sum(wafer => rows("wafers/{wafer.id}/missing").size)
-  by_kind = counts.map(count => "{count}").join(",")
-  "{label},{kinds.size},{by_kind},{percent},{conflict_count},{missing_count}"
-}
-
-fn model_contact_rows(label: Str, map: [Cover], all_sent: [LotSent]) -> List<Text> {
-  [FewSites.two, :three, :ten].filter(site => map.any(row => row.site == site)).map(site => {
-    own = all_sent.filter(it => it.sent.site == site and it.sent.is_covered(map))
-    "{label},{site.number},{own.size},{own.count(it => it.sent.bin.kind == "contact")}"
-  })
-}
-
-fn model_strays(all_sent: [LotSent]) -> List<Text> {
-  [FewWafers.padded, :lower_case].flat_map(wafer => {
-    all_sent
-      .filter(it => it.wafer == wafer)
-      .map(it => it.sent)
-      .map(sent => [sent.touchdown, sent.site.number, sent.die.x, sent.die.y, sent.bin.number])
-      .sorted()
-      .map(numbers => "{wafer.id},{numbers.map(number => "{number}").join(",")}")
-  })
-}
-
-fn model_lot_summary(map: [Cover]) -> List<Text> {
-  dies = listed_wafers.flat_map(wafer => cells_of("wafers/{wafer.id}/map"))
-
-  // The summary only looks at a final result's site and bin.
-  finals = dies.filter(cells => cells[3] != "untested").map(cells => {
-    bin = SentBin.all.first_where(it => it.number == number_in(cells[2])) else panic("it was sent")
-    site = FewSites.all.first_where(it => it.number == number_in(cells[4])) else panic("it sent")
-    Sent { stream: 1, site, touchdown: 0, die: :east, bin }
-  })
-
-  model_summary(map, dies.size, finals)
-}
-
-fn expect_model_lot(
-  map: [Cover],
-  all_sent: [LotSent],
-  has_end: [Bool; 3],
-  warm_up: FewTouchdowns? = none,
-) {
-  with_tool(() => {
-    write_map(map)
-    write_file("lot", "wafer\nW2\n7\n")
-    write_lot_streams(all_sent, has_end, none)
-    streams = each("s1 s2 s3", "s3 s2 s1")
-    bins = "--pass 1 --pass 2 --contact 8 --contact 9"
-    arguments = "--require-end {warm_up_option(warm_up)} {bins} map {streams}"
-    outcome = run_command("--lot lot --out out {arguments}")
-    hot = all_sent.filter(it => not it.sent.is_warm_up(warm_up))
-
-    strays = model_strays(all_sent)
-    var expected_code = if strays.is_empty() { 0 } else { 1 }
-    var yields = List<Text>(), contacts = List<Text>(), expected_left_out = 0
-    for wafer in listed_wafers {
-      write_lot_streams(all_sent, has_end, wafer)
-      alone = run_command("--out {wafer.id} {arguments}")
-      expected_code = max(expected_code, alone.exit_code)
-      expected_left_out += left_out_in(alone.stderr)
-      for name in ["map.csv", "summary.csv", "conflicts.csv", "missing.csv"] {
-        expect read_file("out/wafers/{wafer.id}/{name}") == read_file("{wafer.id}/{name}")
-      }
-
-      yields.push(model_yield_row(wafer.id, [wafer]))
-      contacts.append(model_contact_rows(wafer.id, map, hot.filter(it => it.wafer == wafer)))
-    }
-
-    listed_sent = hot.filter(it => listed_wafers.has(it.wafer))
-    expect outcome.exit_code == expected_code and left_out_in(outcome.stderr) == expected_left_out
-    expect rows("summary") == model_lot_summary(map)
-    expect rows("yield") == yields + [model_yield_row("all", listed_wafers)]
-    expect rows("contacts") == contacts + model_contact_rows("all", map, listed_sent)
-    expect rows("strays") == strays
-  })
-}
-
-test "a lot's wafers match runs of their own, and its reports match a simple model" (
-  map: List<Cover>,
-  all_sent: List<LotSent>,
-  has_end: [Bool; 3],
-) with scenarios {
-  expect_model_lot(map, all_sent, has_end)
-}
-
-test "a lot matches them with a warm-up" (all_sent: List<LotSent>, warm_up: FewTouchdowns)
-    with scenarios {
-  map = FewDies.all.flat_map(die => [Cover { die, site: :ten }, Cover { die, site: :two }])
-  expect_model_lot(map, all_sent, [true; 3], warm_up)
-}
-
-// Here nothing is owed, and every result has the same site and touchdown, so lines decide.
-test "a lot matches them when all its results tie" (all_sent: List<LotSent>) with scenarios {
-  map = FewDies.all.map(die => Cover { die, site: :two })
-  contacts = listed_wafers.flat_map(wafer => map.map(row => {
-    sent = Sent { stream: 1, site: :two, touchdown: 0, die: row.die, bin: :open }
-    LotSent { wafer, sent, follows_blank_line: false }
-  }))
-
-  tied = all_sent.map(it => LotSent { ..it, sent: Sent { ..it.sent, site: :two, touchdown: 0 } })
-  expect_model_lot(map, tied + contacts, [true; 3])
-}
-
 // Runs a test's commands on a map where site 1 covers die 0,0, and site 2 covers die 1,0.
 fn with_two_dies(a: Str, b: Str, scene: fn()) {
   with_tool(() => {
@@ -910,8 +449,6 @@ fn with_two_dies(a: Str, b: Str, scene: fn()) {
     scene()
   })
 }
-
-fn left_out(counted: Str) -> Text { "touchdown-merge: {counted} left out\n" }
 
 test "dies get their bins from the results after the warm-up" with scenarios {
   a = "{header}1,1,0,0,8\n1,2,0,0,1\n1,3,0,0,1\n"
@@ -1134,7 +671,6 @@ test "one `end` finishes every site in its stream, so the help asks for a single
 }
 
 const one_die_map = "x,y,site\n0,0,1\n"
-const one_conflict = "touchdown-merge: 1 conflict, listed in conflicts.csv\n"
 
 test "every --pass and every --contact counts" with scenarios {
   a = "{header}1,1,0,0,1\n1,1,1,0,9\n1,2,1,0,2\n1,3,1,0,3\n"
