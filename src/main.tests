@@ -6,6 +6,7 @@ import ./end_to_end/harness {
   command, expect_refusal, header, incomplete, incomplete_lot, left_out, lot_command, lot_header,
   one_conflict, rows, with_files,
 }
+import ./end_to_end/lot { expect_reports_of_plain_lot, with_lot }
 
 // Runs a test's commands on a machine with a map and two streams that neither conflict nor leave a
 // result owed.
@@ -276,169 +277,6 @@ test "whatever fails, all four reports are saved or none is" with scenarios {
   with_tool(() => check_all_or_nothing(command))
 }
 
-const lot_rows_a = "W1,1,1,0,0,8\nW1,1,2,1,0,1\nW1,1,3,0,0,1\nW2,1,1,0,0,5\nW2,1,2,1,0,8\n"
-const lot_rows_b = "W2,2,1,2,0,1\nW1,2,1,2,0,1\n"
-
-// Runs a test's commands on a lot of two wafers, which has no conflict, stray or missing result.
-fn with_lot(scene: fn()) {
-  with_tool(() => {
-    write_file("lot", "wafer\nW2\nW1\n")
-    write_file("map", "x,y,site\n0,0,1\n1,0,1\n2,0,2\n3,0,\n")
-    write_file("a", "{lot_header}{lot_rows_a}end\n")
-    write_file("b", "{lot_header}{lot_rows_b}end\n")
-    scene()
-  })
-}
-
-fn expect_reports_of_plain_lot() {
-  expect read_file("out/yield.csv")?.lines() == [
-    "wafer,dies,pass,hard_fail,contact,untested,yield,conflicts,missing",
-    "W2,4,1,1,1,1,33.33,0,0",
-    "W1,4,3,0,0,1,100.00,0,0",
-    "all,8,4,1,1,2,66.67,0,0",
-  ]
-  expect read_file("out/contacts.csv")?.lines() == [
-    "wafer,site,results,contact_failures",
-    "W2,1,2,1",
-    "W2,2,1,0",
-    "W1,1,3,1",
-    "W1,2,1,0",
-    "all,1,5,2",
-    "all,2,2,0",
-  ]
-  expect rows("wafers/W2/map")
-    == ["0,0,5,hard_fail,1,1", "1,0,8,contact,1,2", "2,0,1,pass,2,1", "3,0,,untested,,"]
-  expect rows("wafers/W1/map")
-    == ["0,0,1,pass,1,3", "1,0,1,pass,1,2", "2,0,1,pass,2,1", "3,0,,untested,,"]
-  for id in ["W1", "W2"] {
-    expect rows("wafers/{id}/summary").has("all,,total,4")
-    expect rows("wafers/{id}/conflicts").is_empty() and rows("wafers/{id}/missing").is_empty()
-  }
-
-  expect rows("summary") == [
-    "all,1,pass,4",
-    "all,5,hard_fail,1",
-    "all,8,contact,1",
-    "all,,untested,2",
-    "all,,total,8",
-    "1,1,pass,2",
-    "1,5,hard_fail,1",
-    "1,8,contact,1",
-    "1,,total,4",
-    "2,1,pass,2",
-    "2,,total,2",
-  ]
-}
-
-test "each of a lot's wafers gets its own reports" with scenarios {
-  with_lot(() => {
-    expect run_command("--require-end {lot_command}") == CommandResult {}
-    expect_reports_of_plain_lot()
-    expect read_file("out/strays.csv") == "wafer,touchdown,site,x,y,bin\n"
-    expect read_file("out/map.csv") is none
-  })
-}
-
-test "a listed wafer with no results owes them all" with scenarios {
-  with_lot(() => {
-    write_file("lot", "wafer\nW2\nW1\nW3\n")
-    expect run_command(lot_command)
-      == CommandResult { exit_code: 4, stderr: incomplete_lot("3 missing rows") }
-    expect rows("yield")[2..] == ["W3,4,0,0,0,4,,0,3", "all,12,4,1,1,6,66.67,0,3"]
-    expect rows("contacts")[4..] == ["W3,1,0,0", "W3,2,0,0", "all,1,5,2", "all,2,2,0"]
-    expect rows("wafers/W3/missing") == ["no_result,,1,0,0", "no_result,,1,1,0", "no_result,,2,2,0"]
-  })
-}
-
-test "a result for a wafer that isn't listed is a stray, and is in no other report" with scenarios {
-  with_lot(() => {
-    write_file("b", "{lot_header}{lot_rows_b}w1,2,4,2,0,5\nend\n")
-    expect run_command(lot_command)
-      == CommandResult { exit_code: 1, stderr: "touchdown-merge: 1 stray, listed in strays.csv\n" }
-    expect rows("strays") == ["w1,4,2,2,0,5"] and read_file("out/wafers/w1/map.csv") is none
-    expect_reports_of_plain_lot()
-  })
-}
-
-test "strays are sorted by their columns, and listed as often as they arrived" with scenarios {
-  with_lot(() => {
-    sorted = [
-      "10,9,9,9,9,9",
-      "9,2,10,9,9,9",
-      "9,10,2,10,9,9",
-      "9,10,10,-10,10,9",
-      "9,10,10,-2,2,10",
-      "9,10,10,-2,10,2",
-      "9,10,10,-2,10,10",
-      "9,10,10,-2,10,10",
-      "W,0,0,0,0,0",
-      "_,0,0,0,0,0",
-      "a,0,0,0,0,0",
-    ]
-    write_file("c", "wafer,touchdown,site,x,y,bin\n{sorted.reversed().join("\n")}\n")
-    expect run_command("{lot_command} c").stderr.contains("11 strays")
-    expect rows("strays").join(" ") == sorted.join(" ")
-  })
-}
-
-test "a lot's conflicts are added up" with scenarios {
-  with_lot(() => {
-    write_file("a", "{lot_header}{lot_rows_a}W2,1,3,0,0,1\nend\n")
-    write_file("b", "{lot_header}{lot_rows_b}W1,2,2,0,0,6\nend\n")
-    expect run_command(lot_command) == CommandResult {
-      exit_code: 1,
-      stderr: "touchdown-merge: 2 conflicts, listed in wafers/*/conflicts.csv\n",
-    }
-
-    expect rows("wafers/W2/conflicts") == ["0,0,contradiction,1,pass,1,3,5,hard_fail,1,1"]
-    expect rows("wafers/W1/conflicts") == ["0,0,outside_footprint,6,hard_fail,2,2,1,pass,1,3"]
-    expect rows("yield")
-      == ["W2,4,1,1,1,1,33.33,1,0", "W1,4,3,0,0,1,100.00,1,0", "all,8,4,1,1,2,66.67,2,0"]
-  })
-}
-
-test "an unfinished stream is in every wafer's missing.csv" with scenarios {
-  with_lot(() => {
-    write_file("b", lot_header + lot_rows_b)
-    expect run_command("--require-end {lot_command}")
-      == CommandResult { exit_code: 4, stderr: incomplete_lot("2 missing rows") }
-    expect rows("yield")
-      == ["W2,4,1,1,1,1,33.33,0,1", "W1,4,3,0,0,1,100.00,0,1", "all,8,4,1,1,2,66.67,0,2"]
-    for id in ["W1", "W2"] { expect rows("wafers/{id}/missing") == ["unfinished,b,,,"] }
-  })
-}
-
-test "the rows of other wafers and strays don't break a tie" with scenarios {
-  with_lot(() => {
-    // Without them, bin 6 is on an earlier line than bin 5.
-    write_file("a", "{lot_header}W2,1,1,0,0,1\nW9,1,1,0,0,1\nW1,1,1,0,0,6\n")
-    write_file("b", "{lot_header}W1,1,1,1,0,1\nW1,1,1,0,0,5\n")
-    expect run_command(lot_command).exit_code == 4
-    expect rows("wafers/W1/map")[0] == "0,0,6,hard_fail,1,1"
-  })
-}
-
-test "a damaged lot exits with 2 and saves nothing" with scenarios {
-  with_lot(() => {
-    write_file("b", "{header}2,1,2,0,1\nend\n")
-    columns = "wafer,site,touchdown,x,y,bin"
-    expect_refusal(lot_command, 2, "b: line 1: the header has to be {columns}, in any order")
-
-    write_file("lot", "wafer\nW2\n../W1\n")
-    rule = "has to be 1 to 32 ASCII letters, digits, - or _, other than all and end"
-    expect_refusal(lot_command, 2, "lot: line 3: wafer: {rule}")
-
-    write_file("lot", "wafer\nW2\nW1\nW2\n")
-    expect_refusal(lot_command, 2, "lot: line 4: wafer W2 is listed twice")
-    expect_refusal("--lot other {command}", 2, "other: no such file or folder")
-  })
-}
-
-test "whatever fails, all of a lot's reports are saved or none is" with scenarios {
-  set_time_limit(120s)
-  with_lot(() => check_all_or_nothing(lot_command))
-}
-
 // Runs a test's commands on a map where site 1 covers die 0,0, and site 2 covers die 1,0.
 fn with_two_dies(a: Str, b: Str, scene: fn()) {
   with_tool(() => {
@@ -543,19 +381,6 @@ test "a warm-up pass adds nothing to a wafer's yield" with scenarios {
   })
 }
 
-test "a stray is never a warm-up result" with scenarios {
-  with_lot(() => {
-    write_file("b", "{lot_header}{lot_rows_b}w1,2,0,2,0,1\n")
-    expect run_command("--warm-up 0 {lot_command}") == CommandResult {
-      exit_code: 4,
-      stderr: "touchdown-merge: 1 stray, listed in strays.csv\n" + incomplete_lot("2 missing rows"),
-    }
-
-    expect rows("strays") == ["w1,0,2,2,0,1"]
-    for id in ["W1", "W2"] { expect rows("wafers/{id}/missing") == ["no_warm_up,,,,"] }
-  })
-}
-
 // Site 1 covers die 0,0 of wafers W1 and W2, and sends these rows.
 fn run_one_die_lot(sent: Str) -> CommandResult {
   write_file("lot", "wafer\nW1\nW2\n")
@@ -643,8 +468,7 @@ test "a second --warm-up, --lot or --out is refused" with scenarios {
 }
 
 test "a repeat is refused before any stream is read, even with the same value" with scenarios {
-  with_lot(() => {
-    write_file("b", "damaged\n")
+  with_lot(b: "damaged\n", () => {
     (name, value) = each(("--warm-up", "1"), ("--lot", "lot"), ("--out", "out"))
     again = name + each(" ", "=") + value
     expect_refusal("--warm-up 1 {lot_command} {again}", 2, "{name} was given twice (see --help)")
@@ -696,23 +520,6 @@ test "a warm-up hard fail that its die keeps isn't counted as left out" with sce
     expect run_command("--contact 8 --warm-up 2 --out out map a")
       == CommandResult { exit_code: 1, stderr: one_conflict }
     expect rows("map") == ["0,0,5,hard_fail,1,1"]
-  })
-}
-
-test "a lot's messages give the warm-up, conflicts, strays and missing rows, in that order"
-    with scenarios {
-  a = "{lot_header}W1,1,1,0,0,8\nW1,1,2,0,0,1\nW1,1,3,0,0,5\nW3,1,2,0,0,1\nend\n"
-  with_files([("lot", "wafer\nW1\nW2\n"), ("map", one_die_map), ("a", a)], () => {
-    expect run_command("--contact 8 --require-end --warm-up 1 --lot lot --out out map a")
-      == CommandResult {
-        exit_code: 4,
-        stderr: left_out("1 warm-up result")
-          + "touchdown-merge: 1 conflict, listed in wafers/*/conflicts.csv\n"
-          + "touchdown-merge: 1 stray, listed in strays.csv\n"
-          + incomplete_lot("1 missing row"),
-      }
-
-    expect rows("yield").last() == "all,2,0,1,0,1,0.00,1,1"
   })
 }
 
