@@ -4,20 +4,11 @@ import server/scenarios {
 }
 import ./end_to_end/harness {
   command, expect_refusal, header, incomplete, incomplete_lot, left_out, lot_command, lot_header,
-  one_conflict, rows, with_files,
+  one_conflict, one_die_map, plain_wafer, rows, with_files,
 }
 import ./end_to_end/lot { expect_reports_of_plain_lot, with_lot }
 
-// Runs a test's commands on a machine with a map and two streams that neither conflict nor leave a
-// result owed.
-fn with_tool(scene: fn()) {
-  files: [(Str, [u8])] = [
-    ("map", "x,y,site\n0,0,1\n1,0,1\n1,0,2\n2,0,\n"),
-    ("a", "site,touchdown,x,y,bin\n1,1,0,0,1\n1,2,1,0,8\n"),
-    ("b", "site,touchdown,x,y,bin\n2,3,1,0,2\n"),
-  ]
-  with_files(files, scene)
-}
+fn with_tool(scene: fn()) { with_files(plain_wafer, scene) }
 
 test "a merge with no conflicts saves its reports and exits with 0" with scenarios {
   with_tool(() => {
@@ -277,170 +268,11 @@ test "whatever fails, all four reports are saved or none is" with scenarios {
   with_tool(() => check_all_or_nothing(command))
 }
 
-// Runs a test's commands on a map where site 1 covers die 0,0, and site 2 covers die 1,0.
-fn with_two_dies(a: Str, b: Str, scene: fn()) {
-  with_tool(() => {
-    write_file("map", "x,y,site\n0,0,1\n1,0,2\n")
-    write_file("lot", "wafer\nW1\nW2\n")
-    write_file("a", a)
-    write_file("b", b)
-    scene()
-  })
-}
-
-test "dies get their bins from the results after the warm-up" with scenarios {
-  a = "{header}1,1,0,0,8\n1,2,0,0,1\n1,3,0,0,1\n"
-  with_two_dies(a, "{header}2,1,1,0,8\n2,3,1,0,5\n", () => {
-    expect run_command("--warm-up 2 {command}")
-      == CommandResult { stderr: left_out("3 warm-up results") }
-    expect rows("map") == ["0,0,1,pass,1,3", "1,0,5,hard_fail,2,3"]
-  })
-}
-
-test "a pass in the warm-up's last touchdown is still owed, and one in the next isn't"
-    with scenarios {
-  with_two_dies("{header}1,1,0,0,8\n1,3,0,0,1\n", "{header}2,2,1,0,1\n", () => {
-    expect run_command("--warm-up 2 {command}")
-      == CommandResult { exit_code: 4, stderr: left_out("2 warm-up results") + incomplete }
-    expect rows("map") == ["0,0,1,pass,1,3", "1,0,,untested,,"]
-    expect rows("missing") == ["no_result,,2,1,0"]
-
-    expect run_command("--warm-up 1 --contact 8 --out next map a b")
-      == CommandResult { stderr: left_out("1 warm-up result") }
-  })
-}
-
-test "--warm-up 0 leaves out touchdown 0, which is otherwise merged" with scenarios {
-  with_two_dies("{header}1,0,0,0,1\n", "{header}2,1,1,0,1\n", () => {
-    expect run_command("--warm-up 0 {command}")
-      == CommandResult { exit_code: 4, stderr: left_out("1 warm-up result") + incomplete }
-    expect run_command("--contact 8 --out all map a b") == CommandResult {}
-  })
-}
-
-test "a warm-up that has no results is missing, even with --warm-up 0" with scenarios {
-  with_tool(() => {
-    expect run_command("--warm-up 0 {command}")
-      == CommandResult { exit_code: 4, stderr: incomplete }
-    expect rows("missing") == ["no_warm_up,,,,"]
-  })
-}
-
-test "a die that failed hard in the warm-up isn't shipped on its retest" with scenarios {
-  with_two_dies("{header}1,1,0,0,8\n1,2,0,0,5\n1,3,0,0,1\n", "{header}2,3,1,0,1\n", () => {
-    conflict = "touchdown-merge: 1 conflict, listed in conflicts.csv\n"
-    expect run_command("--warm-up 2 {command}")
-      == CommandResult { exit_code: 1, stderr: left_out("1 warm-up result") + conflict }
-    expect rows("map") == ["0,0,5,hard_fail,1,2", "1,0,1,pass,2,3"]
-    expect rows("conflicts") == ["0,0,contradiction,1,pass,1,3,5,hard_fail,1,2"]
-  })
-}
-
-test "a warm-up row still counts as a line in a tie" with scenarios {
-  // Without it, the lines would tie too, and bin 5 would be first.
-  with_two_dies("{header}1,1,0,0,8\n1,2,0,0,5\n", "{header}1,2,0,0,6\n2,2,1,0,1\n", () => {
-    expect run_command("--warm-up 1 {command}").exit_code == 1
-    expect rows("map")[0] == "0,0,6,hard_fail,1,2"
-  })
-}
-
-test "a damaged line in the warm-up is still damage" with scenarios {
-  with_two_dies("{header}1,1,0,0,x\n1,3,0,0,1\n", "{header}2,3,1,0,1\n", () => {
-    expect_refusal("--warm-up 2 {command}", 2, "a: line 2: bin: must be a whole number")
-  })
-}
-
 test "--warm-up takes only a whole number from 0" with scenarios {
   with_tool(() => {
     outcome = run_command("--warm-up {each("-1", "1.5", "two", "''")} {command}")
     expect outcome.exit_code == 2 and outcome.stderr.contains("warm-up")
     expect read_file("out/map.csv") is none
-  })
-}
-
-const warming_lot_a = "{lot_header}W1,1,1,0,0,8\nW1,1,2,0,0,1\nW2,1,1,0,0,8\nW2,1,2,0,0,1\n"
-
-test "every wafer of a lot has the warm-up, and contacts.csv leaves it out" with scenarios {
-  b = "{lot_header}W1,2,1,1,0,1\nW1,2,2,1,0,8\nW1,2,3,1,0,1\nW2,2,1,1,0,8\nW2,2,2,1,0,5\n"
-  with_two_dies(warming_lot_a, b, () => {
-    expect run_command("--warm-up 1 {lot_command}")
-      == CommandResult { stderr: left_out("4 warm-up results") }
-    expect rows("contacts")
-      == ["W1,1,1,0", "W1,2,2,1", "W2,1,1,0", "W2,2,1,0", "all,1,2,0", "all,2,3,1"]
-  })
-}
-
-test "a warm-up pass adds nothing to a wafer's yield" with scenarios {
-  with_two_dies(warming_lot_a, "{lot_header}W1,2,1,1,0,1\nW1,2,2,1,0,1\nW2,2,1,1,0,1\n", () => {
-    expect run_command("--warm-up 1 {lot_command}") == CommandResult {
-      exit_code: 4,
-      stderr: left_out("4 warm-up results") + incomplete_lot("1 missing row"),
-    }
-
-    expect rows("yield")[1] == "W2,2,1,0,0,1,100.00,0,1"
-  })
-}
-
-// Site 1 covers die 0,0 of wafers W1 and W2, and sends these rows.
-fn run_one_die_lot(sent: Str) -> CommandResult {
-  write_file("lot", "wafer\nW1\nW2\n")
-  write_file("map", "x,y,site\n0,0,1\n")
-  write_file("a", "{lot_header}{sent}end\n")
-  run_command("--contact 8 --require-end --warm-up 1 --lot lot --out out map a")
-}
-
-test "a wafer whose touchdowns didn't restart had no warm-up, so it's incomplete" with scenarios {
-  with_tool(() => {
-    expect run_one_die_lot("W1,1,1,0,0,1\nW1,1,2,0,0,1\nW2,1,3,0,0,1\n") == CommandResult {
-      exit_code: 4,
-      stderr: left_out("1 warm-up result") + incomplete_lot("1 missing row"),
-    }
-
-    expect rows("wafers/W1/missing").is_empty() and rows("wafers/W2/missing") == ["no_warm_up,,,,"]
-    expect rows("wafers/W2/map") == ["0,0,1,pass,1,3"]
-    expect rows("yield")
-      == ["W1,1,1,0,0,0,100.00,0,0", "W2,1,1,0,0,0,100.00,0,1", "all,2,2,0,0,0,100.00,0,1"]
-  })
-}
-
-test "a lot whose touchdowns restart is complete" with scenarios {
-  with_tool(() => {
-    expect run_one_die_lot("W1,1,1,0,0,1\nW1,1,2,0,0,1\nW2,1,1,0,0,1\nW2,1,2,0,0,1\n")
-      == CommandResult { stderr: left_out("2 warm-up results") }
-  })
-}
-
-test "a missing warm-up is listed between unfinished streams and owed results" with scenarios {
-  with_two_dies("{header}1,2,0,0,1\n", "", () => {
-    expect run_command("--contact 8 --require-end --warm-up 1 --out out map a")
-      == CommandResult { exit_code: 4, stderr: incomplete }
-    expect rows("missing") == ["unfinished,a,,,", "no_warm_up,,,,", "no_result,,2,1,0"]
-  })
-}
-
-test "one site's warm-up result is enough for its wafer, even a contact failure" with scenarios {
-  with_two_dies("{header}1,1,0,0,8\n1,2,0,0,1\n", "{header}2,2,1,0,1\n", () => {
-    expect run_command("--warm-up 1 {command}")
-      == CommandResult { stderr: left_out("1 warm-up result") }
-  })
-}
-
-test "a result from outside its site's footprint doesn't show a warm-up" with scenarios {
-  with_two_dies("{header}1,1,1,0,1\n1,2,0,0,1\n", "{header}2,2,1,0,1\n", () => {
-    expect run_command("--warm-up 1 {command}") == CommandResult {
-      exit_code: 4,
-      stderr: "touchdown-merge: 1 conflict, listed in conflicts.csv\n{incomplete}",
-    }
-
-    expect rows("missing") == ["no_warm_up,,,,"]
-  })
-}
-
-test "a wafer with no tested die isn't said to lack its warm-up" with scenarios {
-  with_tool(() => {
-    sent = "W1,1,1,0,0,1\nW1,1,2,0,0,1\n" + each("", "W2,2,3,0,0,1\n", "W2,1,1,0,0,1\n")
-    expect run_one_die_lot(sent).exit_code == 4
-      and rows("wafers/W2/missing") == ["no_result,,1,0,0"]
   })
 }
 
@@ -486,15 +318,14 @@ test "the other options may be repeated" with scenarios {
 // The rows can't show that site 1 had a writer of its own, which died before its retest.
 test "one `end` finishes every site in its stream, so the help asks for a single writer"
     with scenarios {
-  with_two_dies("{header}1,1,0,0,1\n2,1,1,0,1\nend\n", "", () => {
+  a = "{header}1,1,0,0,1\n2,1,1,0,1\nend\n"
+  with_files([("map", "x,y,site\n0,0,1\n1,0,2\n"), ("a", a)], () => {
     expect run_command("--contact 8 --require-end --out out map a") == CommandResult {}
     expect rows("map") == ["0,0,1,pass,1,1", "1,0,1,pass,2,1"]
     expect run_command("--help").stdout
       .contains("may carry several sites, but needs a single writer")
   })
 }
-
-const one_die_map = "x,y,site\n0,0,1\n"
 
 test "every --pass and every --contact counts" with scenarios {
   a = "{header}1,1,0,0,1\n1,1,1,0,9\n1,2,1,0,2\n1,3,1,0,3\n"
@@ -512,14 +343,6 @@ test "columns are found by their names, so x and y aren't swapped" with scenario
       == CommandResult { exit_code: 1, stderr: one_conflict }
     expect rows("map") == ["-1,-2,1,pass,0,1"]
     expect rows("conflicts") == ["-2,-1,not_on_map,5,hard_fail,0,2,,,,"]
-  })
-}
-
-test "a warm-up hard fail that its die keeps isn't counted as left out" with scenarios {
-  with_files([("map", one_die_map), ("a", "{header}1,1,0,0,5\n1,3,0,0,1\n")], () => {
-    expect run_command("--contact 8 --warm-up 2 --out out map a")
-      == CommandResult { exit_code: 1, stderr: one_conflict }
-    expect rows("map") == ["0,0,5,hard_fail,1,1"]
   })
 }
 

@@ -10,6 +10,14 @@ pub fn with_files(files: [(Str, [u8])], scene: fn()) {
 pub const header = "site,touchdown,x,y,bin\n"
 pub const lot_header = "wafer,{header}"
 
+pub const one_die_map = "x,y,site\n0,0,1\n"
+
+// A map and two streams that neither conflict nor leave a result owed.
+pub const plain_map = "x,y,site\n0,0,1\n1,0,1\n1,0,2\n2,0,\n"
+pub const plain_a = "{header}1,1,0,0,1\n1,2,1,0,8\n"
+pub const plain_b = "{header}2,3,1,0,2\n"
+pub const plain_wafer: [(Str, [u8])] = [("map", plain_map), ("a", plain_a), ("b", plain_b)]
+
 pub const command = "--contact 8 --out out map a b"
 pub const lot_command = "--lot lot {command}"
 

@@ -1,11 +1,11 @@
 // Examples of merging a whole lot.
 import server/scenarios { CommandResult, check_all_or_nothing, read_file, run_command }
 import ./harness {
-  command, expect_refusal, header, incomplete_lot, left_out, lot_command, lot_header, one_stray,
-  rows, with_files,
+  command, expect_refusal, header, incomplete_lot, left_out, lot_command, lot_header, one_die_map,
+  one_stray, rows, with_files,
 }
 
-const plain_map = "x,y,site\n0,0,1\n1,0,1\n2,0,2\n3,0,\n"
+const lot_map = "x,y,site\n0,0,1\n1,0,1\n2,0,2\n3,0,\n"
 const rows_a = "W1,1,1,0,0,8\nW1,1,2,1,0,1\nW1,1,3,0,0,1\nW2,1,1,0,0,5\nW2,1,2,1,0,8\n"
 const rows_b = "W2,2,1,2,0,1\nW1,2,1,2,0,1\n"
 
@@ -16,7 +16,7 @@ pub fn with_lot(
   b: Str = "{lot_header}{rows_b}end\n",
   scene: fn(),
 ) {
-  with_files([("lot", lot), ("map", plain_map), ("a", a), ("b", b)], scene)
+  with_files([("lot", lot), ("map", lot_map), ("a", a), ("b", b)], scene)
 }
 
 pub fn expect_reports_of_plain_lot() {
@@ -154,7 +154,7 @@ test "the rows of other wafers and strays don't break a tie" with scenarios {
 test "a lot's messages give the warm-up, conflicts, strays and missing rows, in that order"
     with scenarios {
   a = "{lot_header}W1,1,1,0,0,8\nW1,1,2,0,0,1\nW1,1,3,0,0,5\nW3,1,2,0,0,1\nend\n"
-  with_files([("lot", "wafer\nW1\nW2\n"), ("map", "x,y,site\n0,0,1\n"), ("a", a)], () => {
+  with_files([("lot", "wafer\nW1\nW2\n"), ("map", one_die_map), ("a", a)], () => {
     expect run_command("--contact 8 --require-end --warm-up 1 --lot lot --out out map a")
       == CommandResult {
         exit_code: 4,
