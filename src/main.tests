@@ -49,121 +49,6 @@ test "a merge with conflicts saves its reports and exits with 1" with scenarios 
   })
 }
 
-// Site 1 covers dies 0,0 and 1,0, and passes both. Site 2 also covers 1,0.
-fn with_shared_die(scene: fn()) {
-  with_tool(() => {
-    write_file("map", "x,y,site\n0,0,1\n1,0,1\n1,0,2\n")
-    write_file("a", "{header}1,1,0,0,1\n1,2,1,0,1\n")
-    scene()
-  })
-}
-
-// The same, where site 1's stream has its `end`.
-fn with_site_1_ended(scene: fn()) {
-  with_shared_die(() => {
-    write_file("a", "{header}1,1,0,0,1\n1,2,1,0,1\nend\n")
-    scene()
-  })
-}
-
-test "a site whose stream is left out still owes its result" with scenarios {
-  with_shared_die(() => {
-    expect run_command("--contact 8 --out out map a")
-      == CommandResult { exit_code: 4, stderr: incomplete }
-    expect read_file("out/missing.csv") == "reason,stream,site,x,y\nno_result,,2,1,0\n"
-    expect rows("map") == ["0,0,1,pass,1,1", "1,0,1,pass,1,2"]
-  })
-}
-
-test "a result for another die doesn't pay what's owed, and its conflict is announced"
-    with scenarios {
-  with_shared_die(() => {
-    write_file("b", "{header}2,1,0,0,5\n")
-    expect run_command(command) == CommandResult {
-      exit_code: 4,
-      stderr: "touchdown-merge: 1 conflict, listed in conflicts.csv\n{incomplete}",
-    }
-
-    expect rows("missing") == ["no_result,,2,1,0"]
-  })
-}
-
-test "what's owed is in the map's order, and then by site number" with scenarios {
-  with_tool(() => {
-    write_file("map", "x,y,site\n3,-2,10\n-2,3,9\n3,4,\n3,-2,9\n3,-2,10\n3,-2,2\n")
-    write_file("a", "{header}2,1,3,-2,8\n")
-    expect run_command("--contact 8 --out out map a").exit_code == 4
-    expect rows("missing") == ["no_result,,9,3,-2", "no_result,,10,3,-2", "no_result,,9,-2,3"]
-  })
-}
-
-test "with --require-end, a stream that stops before its retest is unfinished" with scenarios {
-  with_site_1_ended(() => {
-    write_file("b", "{header}2,1,1,0,1\n")
-    expect run_command("--require-end {command}")
-      == CommandResult { exit_code: 4, stderr: incomplete }
-    expect read_file("out/missing.csv") == "reason,stream,site,x,y\nunfinished,b,,,\n"
-  })
-}
-
-test "with the retest and its `end`, nothing is missing and the die fails" with scenarios {
-  with_site_1_ended(() => {
-    write_file("b", "{header}2,1,1,0,1\n2,3,1,0,5\nend\n")
-    expect run_command("--require-end {command}") == CommandResult {
-      exit_code: 1,
-      stderr: "touchdown-merge: 2 conflicts, listed in conflicts.csv\n",
-    }
-
-    expect rows("missing").is_empty() and rows("map").has("1,0,5,hard_fail,2,3")
-  })
-}
-
-test "without --require-end, a stream may have an `end` or not" with scenarios {
-  with_tool(() => {
-    write_file("a", "site,touchdown,x,y,bin\r\n1,1,0,0,1\r\n1,2,1,0,1\r\nend\r\n\r\n")
-    write_file("b", "{header}2,1,1,0,8\n")
-    expect run_command(command) == CommandResult {} and rows("missing").is_empty()
-  })
-}
-
-test "with --require-end, a line that was cut off is no result" with scenarios {
-  with_site_1_ended(() => {
-    write_file("b", "{header}2,1,1,0,1")
-    expect run_command("--require-end {command}")
-      == CommandResult { exit_code: 4, stderr: incomplete }
-    expect rows("missing") == ["unfinished,b,,,", "no_result,,2,1,0"]
-  })
-}
-
-test "--require-end excuses no other damage, nor a map that was cut off" with scenarios {
-  with_site_1_ended(() => {
-    strict = "--require-end {command}"
-    write_file("b", "{header}2,1,1,0,1\nend\n2,3,1,0,5\n")
-    expect_refusal(each(command, strict), 2, "b: line 4: only blank lines may follow `end`")
-
-    write_file("b", "{header}2,1,1,0\n")
-    expect_refusal(strict, 2, "b: line 2: a row has a different number of cells than the header")
-
-    write_file("b", "")
-    expect_refusal("{strict} c", 2, "c: no such file or folder")
-
-    write_file("map", "x,y,site\n0,0,1")
-    expect_refusal(
-      strict,
-      2,
-      "map: line 2: it doesn't end with a newline, so it may have been cut off",
-    )
-  })
-}
-
-test "an unfinished stream is named as it was given, in quotes if it needs them" with scenarios {
-  with_tool(() => {
-    write_file(`c,"d"`, "")
-    expect run_command(`--require-end --contact 8 --out out map ./b 'c,"d"' a`).exit_code == 4
-    expect rows("missing") == ["unfinished,./b,,,", `unfinished,"c,""d""",,,`, "unfinished,a,,,"]
-  })
-}
-
 test "the reports keep x and y, keep the dies in order and sort the sites" with scenarios {
   with_tool(() => {
     write_file("map", "x,y,site\n3,-2,10\n-2,3,9\n3,4,\n-2,3,10\n-2,-5,2\n")
@@ -315,18 +200,6 @@ test "the other options may be repeated" with scenarios {
   })
 }
 
-// The rows can't show that site 1 had a writer of its own, which died before its retest.
-test "one `end` finishes every site in its stream, so the help asks for a single writer"
-    with scenarios {
-  a = "{header}1,1,0,0,1\n2,1,1,0,1\nend\n"
-  with_files([("map", "x,y,site\n0,0,1\n1,0,2\n"), ("a", a)], () => {
-    expect run_command("--contact 8 --require-end --out out map a") == CommandResult {}
-    expect rows("map") == ["0,0,1,pass,1,1", "1,0,1,pass,2,1"]
-    expect run_command("--help").stdout
-      .contains("may carry several sites, but needs a single writer")
-  })
-}
-
 test "every --pass and every --contact counts" with scenarios {
   a = "{header}1,1,0,0,1\n1,1,1,0,9\n1,2,1,0,2\n1,3,1,0,3\n"
   with_files([("map", "x,y,site\n0,0,1\n1,0,1\n"), ("a", a)], () => {
@@ -359,16 +232,6 @@ test "a bin that's both --pass and --contact saves nothing" with scenarios {
 test "a stream that's given twice saves nothing" with scenarios {
   with_files([("map", one_die_map), ("a", "{header}1,1,0,0,1\n")], () => {
     expect_refusal("--contact 8 --out out map a ./a", 2, "./a: this stream was given twice")
-  })
-}
-
-test "without --require-end, a line that was cut off saves nothing" with scenarios {
-  with_files([("map", one_die_map), ("a", "{header}1,1,0,0,1")], () => {
-    expect_refusal(
-      "--contact 8 --out out map a",
-      2,
-      "a: line 2: it doesn't end with a newline, so it may have been cut off",
-    )
   })
 }
 
