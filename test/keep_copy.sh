@@ -1,6 +1,7 @@
 #!/bin/sh
 # Runs README.md's commands for keeping a copy of a pipe, just as they're shown there.
 set -eu
+. "$(dirname "$0")/helpers.sh"
 
 awk -v RS= '/^    / && /tester/' "$(dirname "$0")/../README.md" > keep_copy
 [ -s keep_copy ]
@@ -56,14 +57,12 @@ trap '[ -z "$merger" ] || kill -KILL $merger' EXIT
 
 expect_merger_exit() {
   timeout 20 tail -s 0.01 -f --pid=$merger /dev/null
-  code=0
-  wait $merger || code=$?
-  merger=
-  [ "$code" = "$1" ]
+  ended=$merger merger=
+  expect_exit "$1" wait $ended
 }
 
 # Each pass is listed as a conflict, so the reports show every row.
-"$PROGRAM" --contact 8 --require-end --out expected map sent 2> err || [ $? = 1 ]
+expect_exit 1 "$PROGRAM" --contact 8 --require-end --out expected map sent 2> err
 expect_every_row() {
   expect_merger_exit 1
   diff -r expected merged

@@ -1,6 +1,7 @@
 #!/bin/sh
 # Merges a wafer of a million dies from 64 sites, and checks the map and the summary.
 set -eu
+. "$(dirname "$0")/helpers.sh"
 
 # One die in 10 fails contact and is retested. Of the retests, one in 10 is a hard fail, which a
 # neighboring site then contradicts.
@@ -20,9 +21,7 @@ awk 'BEGIN {
   }
 }'
 
-code=0
-"$PROGRAM" --contact 8 --out merged map site* 2> err || code=$?
-[ "$code" = 1 ]
+expect_exit 1 "$PROGRAM" --contact 8 --out merged map site* 2> err
 [ "$(grep -c ',contradiction,1,pass,.*,5,hard_fail,' merged/conflicts.csv)" = 10000 ]
 [ "$(wc -l < merged/conflicts.csv)" -eq 10001 ]
 [ "$(cat merged/missing.csv)" = reason,stream,site,x,y ]
@@ -44,17 +43,13 @@ awk -F, 'NR > 1 { n[$5 "," $3 "," $4]++; n[$5 ",,total"]++ } END { for (k in n) 
 grep '^[0-9]' merged/summary.csv | sort | diff counted -
 
 # With only one site's stream, nearly a million results are owed.
-code=0
-"$PROGRAM" --contact 8 --out partial map site0 2> err || code=$?
-[ "$code" = 4 ]
+expect_exit 4 "$PROGRAM" --contact 8 --out partial map site0 2> err
 awk -F, 'NR == 1 { print "reason,stream,site,x,y" } NR > 1 && $3 != 0 { print "no_result,," $3 "," $1 "," $2 }' map |
   cmp - partial/missing.csv
 
 # The warm-up is the first 5,000 steps. They have 320,000 dies, which get 35,200 further results
 # within it and none after it.
-code=0
-"$PROGRAM" --contact 8 --warm-up 14999 --out hot map site* 2> err || code=$?
-[ "$code" = 4 ]
+expect_exit 4 "$PROGRAM" --contact 8 --warm-up 14999 --out hot map site* 2> err
 grep -qx 'touchdown-merge: 355,200 warm-up results left out' err
 awk -F, 'NR > 1 && NR <= 320001 { $0 = $1 "," $2 ",,untested,," } 1' merged/map.csv | cmp - hot/map.csv
 [ "$(wc -l < hot/missing.csv)" -eq 323201 ]

@@ -1,6 +1,7 @@
 #!/bin/sh
 # Merges a lot of 25 wafers with 40,000 dies each from 8 sites, and checks the lot's reports.
 set -eu
+. "$(dirname "$0")/helpers.sh"
 
 # The wafers are interleaved. One die in 10 fails contact and is retested. On wafer N, the first
 # 40 * N dies end as hard fails. Each site also sends a result for a wafer that isn't listed.
@@ -20,9 +21,7 @@ awk 'BEGIN {
   for (site = 0; site < 8; site++) print "W26," site ",1,0,0,5\nend" > ("site" site)
 }'
 
-code=0
-timeout -s KILL 50 "$PROGRAM" --contact 8 --require-end --lot lot --out merged map site* 2> err || code=$?
-[ "$code" = 1 ]
+expect_exit 1 timeout -s KILL 50 "$PROGRAM" --contact 8 --require-end --lot lot --out merged map site* 2> err
 [ "$(cat err)" = 'touchdown-merge: 8 strays, listed in strays.csv' ]
 { echo wafer,touchdown,site,x,y,bin; seq -f W26,1,%g,0,0,5 0 7; } | diff - merged/strays.csv
 
@@ -56,17 +55,13 @@ diff -r alone merged/wafers/W7
 [ "$(stat -c %a merged merged/wafers merged/wafers/W7 | uniq | wc -l)" -eq 1 ]
 
 # The warm-up ends at the first step's contact failure, so it has one result on each wafer.
-code=0
-"$PROGRAM" --contact 8 --warm-up 0 --lot lot --out hot map site* 2> err || code=$?
-[ "$code" = 1 ]
+expect_exit 1 "$PROGRAM" --contact 8 --warm-up 0 --lot lot --out hot map site* 2> err
 grep -qx 'touchdown-merge: 25 warm-up results left out' err
 cmp merged/yield.csv hot/yield.csv
 sed 's/,0,6000,1000$/,0,5999,999/; s/^all,0,.*/all,0,149975,24975/' merged/contacts.csv | diff - hot/contacts.csv
 
 # If only the first wafer has a result in the warm-up, each of the others lacks one.
 awk -F, '$3 != 0 || $1 == "W1"' site0 > unrestarted
-code=0
-"$PROGRAM" --contact 8 --warm-up 0 --lot lot --out cold map unrestarted site[1-7] 2> err || code=$?
-[ "$code" = 4 ]
+expect_exit 4 "$PROGRAM" --contact 8 --warm-up 0 --lot lot --out cold map unrestarted site[1-7] 2> err
 [ "$(cat cold/wafers/*/missing.csv | grep -cx 'no_warm_up,,,,')" = 24 ]
 sed '/^W1,/!s/,0$/,1/; /^all,/s/,1$/,24/' merged/yield.csv | diff - cold/yield.csv

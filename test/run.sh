@@ -1,6 +1,7 @@
 #!/bin/sh
 # Runs the built program, $PROGRAM, on named pipes.
 set -eu
+. "$(dirname "$0")/helpers.sh"
 umask 022
 
 header=site,touchdown,x,y,bin
@@ -25,10 +26,8 @@ pipes=$(seq -f pipe%g 200)
 mkfifo $pipes
 { echo $header; seq 10000 | sed 's/.*/2,&,1,0,8/'; } > retests
 timeout 60 sh -c 'for n in $(seq 200 -1 1); do cat retests > pipe$n; done' &
-code=0
-timeout 60 "$PROGRAM" --contact 8 --out many map $pipes 2> err || code=$?
+expect_exit 4 timeout 60 "$PROGRAM" --contact 8 --out many map $pipes 2> err
 wait
-[ "$code" = 4 ]
 printf 'reason,stream,site,x,y\nno_result,,1,0,0\nno_result,,1,1,0\n' | diff - many/missing.csv
 printf 'x,y,bin,kind,site,touchdown\n0,0,,untested,,\n1,0,8,contact,2,10000\n' | diff - many/map.csv
 
@@ -36,18 +35,14 @@ printf 'x,y,bin,kind,site,touchdown\n0,0,,untested,,\n1,0,8,contact,2,10000\n' |
 ln -s one link
 ln retests hard
 for streams in 'one two link' 'retests two hard'; do
-  code=0
-  timeout 30 "$PROGRAM" --contact 8 --out twice map $streams 2> err || code=$?
-  [ "$code" = 2 ]
+  expect_exit 2 timeout 30 "$PROGRAM" --contact 8 --out twice map $streams 2> err
   grep -qx "touchdown-merge: ${streams##* }: this stream was given twice" err
 done
 
 # A site that dies in the middle of a line ends the merge, even while another is silent.
 timeout 30 sh -c "printf '$header\n2,1,1,0,1' > two" &
-code=0
-timeout 30 "$PROGRAM" --contact 8 --out cut map one two 2> err || code=$?
+expect_exit 2 timeout 30 "$PROGRAM" --contact 8 --out cut map one two 2> err
 wait
-[ "$code" = 2 ]
 grep -q 'two: line 2: .* cut off' err
 [ ! -e cut ]
 
@@ -59,10 +54,8 @@ latin1=$(printf 'caf\351')
 timeout 30 sh -c "
   sh -c 'printf \"$header\n2,1,1,0,1\"; kill -KILL \$\$' > two
   printf '$header\n1,1,0,0,5\n1,2,1,0,8\nend\n' > one" 2> killed &
-code=0
-timeout 30 "$PROGRAM" --contact 8 --require-end --out died map one two "$latin1" 2> err || code=$?
+expect_exit 4 timeout 30 "$PROGRAM" --contact 8 --require-end --out died map one two "$latin1" 2> err
 wait
-[ "$code" = 4 ]
 grep -q 'incomplete.*missing.csv' err
 printf 'reason,stream,site,x,y\nunfinished,two,,,\nunfinished,caf\351,,,\nno_result,,2,1,0\n' |
   cmp - died/missing.csv
@@ -80,10 +73,8 @@ expect_stop() {
   exec 3> one  # This waits until the merger has opened the pipe.
   printf '%s\n1,1,0,0,1\n' $header >&3
   kill -s "$signal" $merger
-  code=0
-  wait $merger || code=$?
+  expect_exit "$expected_code" wait $merger
   exec 3>&-
-  [ "$code" = "$expected_code" ]
   grep -q interrupted err
   [ -z "$(ls -A "$signal")" ]
   rmdir "$signal"

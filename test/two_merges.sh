@@ -1,6 +1,7 @@
 #!/bin/sh
 # Starts a second merge on a named pipe that a first is reading.
 set -eu
+. "$(dirname "$0")/helpers.sh"
 
 header=site,touchdown,x,y,bin
 printf 'x,y,site\n0,0,1\n' > map
@@ -19,19 +20,15 @@ start_first() {
 expect_refusal() {
   name=$1
   shift
-  code=0
-  timeout 10 "$PROGRAM" --contact 8 --require-end --out second "$@" 2> err || code=$?
-  [ "$code" = 2 ]
+  expect_exit 2 timeout 10 "$PROGRAM" --contact 8 --require-end --out second "$@" 2> err
   [ "$(cat err)" = "touchdown-merge: $name: another merge is reading it" ]
   [ -z "$(ls -A | grep second)" ]
 }
 
 expect_first_ends_with() {
   exec 3>&-
-  code=0
-  wait $first || code=$?
-  first=
-  [ "$code" = "$1" ]
+  ending=$first first=
+  expect_exit "$1" wait $ending
 }
 
 # The second merge is refused, and the first gets the retest.
@@ -47,7 +44,7 @@ rm -r first
 # first saves just what it would have saved alone. The first is stopped meanwhile, so that anything
 # that the second read would be lost.
 printf '%s\n1,1,0,0,1\n1,2,0,0,5\nend\n' $header > sent
-"$PROGRAM" --contact 8 --require-end --out alone map sent 2> err || [ $? = 1 ]
+expect_exit 1 "$PROGRAM" --contact 8 --require-end --out alone map sent 2> err
 ln -s pipe link
 ln pipe hard
 mkfifo other
@@ -102,7 +99,7 @@ done
 start_first map other pipe sent
 timeout 10 sh -c 'cat sent > other; while timeout 0.5 sh -c ": > other"; do :; done'
 timeout 10 sh -c 'cat sent > other' &
-timeout 10 "$PROGRAM" --contact 8 --require-end --out next map other sent 2> err || [ $? = 1 ]
+expect_exit 1 timeout 10 "$PROGRAM" --contact 8 --require-end --out next map other sent 2> err
 cat sent >&3
 expect_first_ends_with 1
 cmp alone/map.csv next/map.csv
