@@ -3,7 +3,7 @@
 set -eu
 . "$(dirname "$0")/helpers.sh"
 
-awk -v RS= '/^    / && /tester/' "$(dirname "$0")/../README.md" > keep_copy
+awk -v RS= '/^    / && /tail -c/' "$(dirname "$0")/../README.md" | sed 's/^    \$ //' > keep_copy
 [ -s keep_copy ]
 
 # The tester sends far more than a pipe holds, and only its last row fails the die. Halfway through,
