@@ -246,6 +246,12 @@ With `--require-end`, a stream that stops before a whole `end` line is unfinishe
 
 Any other damage, a failed read, or a file that changes as it's read saves nothing, not even the other streams' results.
 
+## Other limits
+- **A copy of a stream is counted again,** so giving both a file and its copy doubles its counts in contacts.csv, and can still give exit 0.
+- **A die that was never measured isn't owed,** so a contact failure with no retest can give exit 0, and its die counts as tested in the yield.
+- **A map that's cut between two lines looks whole,** even if only its header is left. A hard fail from a site whose row was lost is then only listed as a conflict, and another site can pass that die.
+- **The time grows with sites × bins in use × wafers.** When a lot of 25 wafers with 40,000 dies each, from 4,096 sites, was measured by hand, it took about 2 seconds with 16 bins, 5 with 1,000 and 46 with 10,000.
+
 ## What's proved
 The proofs cover how results are merged, and how each report's rows are worked out and formatted. The steps around those are only tested: reading the options and the input, getting each result to the merge, and saving the right rows in the right file. The proofs don't rule out a crash or running out of memory.
 
