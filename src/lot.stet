@@ -133,6 +133,7 @@ pub proof fn wafer_is_as_if_alone(lot: Lot, id: WaferId, alone: Wafer) {
   claim missing.owed(alone) == missing.owed(wafer)
   claim alone.lacks_warm_up() == wafer.lacks_warm_up()
 
+  // So each report is the same for the reason that it is in any order of arrival.
   prove differ_only_in_arrival(alone, wafer)
   report.arrival_order_keeps_map_csv(alone, wafer)
   report.arrival_order_keeps_summary_csv(alone, wafer)

@@ -305,10 +305,10 @@ pub proof fn arrival_order_keeps_bins(a: Wafer, b: Wafer) {
   claim a.bins() == b.bins()
 
   arrival_order_keeps_totals(a, b)
-  bins_were_reported(a)
-  bins_were_reported(b)  // So the two lists have the same bins.
-  prove every bin in a.bins() { b.bins().has(bin) }
-  prove every bin in b.bins() { a.bins().has(bin) }
+  bins_were_reported(a)  // Each list has just the bins whose totals are above 0.
+  bins_were_reported(b)
+  prove every bin in a.bins() { b.bins().has(bin) }  // So b has all of a's bins,
+  prove every bin in b.bins() { a.bins().has(bin) }  // and a has all of b's.
 
   // No two of them share a number, so both lists are in a strict order.
   prove every one in a.bins() {
@@ -319,6 +319,8 @@ pub proof fn arrival_order_keeps_bins(a: Wafer, b: Wafer) {
 
   // There's only one such order.
   prove a.bins().strictly_sorted((one, other) => one.number < other.number)
+
+  // The same goes for b.
   prove b.bins().strictly_sorted((one, other) => one.number < other.number)
 
   // So the lists are equal.
